@@ -1,0 +1,14 @@
+// The ways that an input can break the spec's rules.
+
+pub table Kind | code: Str {
+  no_header    | "no-header"
+  truncated    | "truncated"
+  bad_header   | "bad-header"
+  bad_segment  | "bad-segment"
+}
+
+// A broken rule, and the number of the segment that broke it, counting from 1 across the input.
+pub data Fault { kind: Kind, segment: Int }
+
+// The input has no segments at all, so there is none to blame.
+pub data EmptyInput {}

@@ -1,0 +1,3 @@
+// Pieces of input that the tests share.
+
+pub const isa = "ISA*00*          *00*          *ZZ*SHOP           *ZZ*DEPOT          *240115*1200*U*00401*000000001*0*P*>~"
