@@ -1,10 +1,18 @@
 // The ways that an input can break the spec's rules.
 
-pub table Kind | code: Str {
-  no_header    | "no-header"
-  truncated    | "truncated"
-  bad_header   | "bad-header"
-  bad_segment  | "bad-segment"
+pub table Kind     | code: Str {
+  no_header        | "no-header"
+  truncated        | "truncated"
+  bad_header       | "bad-header"
+  bad_segment      | "bad-segment"
+  bad_order        | "bad-order"
+  unclosed         | "unclosed"
+  missing_element  | "missing-element"
+  bad_element      | "bad-element"
+  unsupported      | "unsupported"
+  count_mismatch   | "count-mismatch"
+  control_mismatch | "control-mismatch"
+  duplicate        | "duplicate"
 }
 
 // A broken rule, and the number of the segment that broke it, counting from 1 across the input.

@@ -22,9 +22,11 @@ pub fn Segment.element(self, position: Int) -> [u8] {
   @bytes.split(@delimiters.element).get(position) else []
 }
 
+pub fn Segment.fault(self, kind: Kind) -> Fault { Fault { kind, segment: @number } }
+
 // Yields an input's segments in order, and fails at the first one that can't be split. Each pass
 // splits the input afresh, since a list of its segments could take many times the input's memory.
-pub type Segments { rest: [u8], count: Int = 0, delimiters: Delimiters? = none }
+pub type Segments { rest: [u8], pub readonly last_number: Int = 0, delimiters: Delimiters? = none }
 
 pub fn Segments.new(input: [u8]) -> Segments { Segments { rest: input } }
 
@@ -33,7 +35,7 @@ pub Segments is Iterator {
     rest = @rest[@rest.skip(0, blanks)..]
     if rest.is_empty() { return none }
 
-    number = @count + 1
+    number = @last_number + 1
     segment = if rest.starts_with("ISA") {
       split_header(rest, number)
     } else {
@@ -42,7 +44,7 @@ pub Segments is Iterator {
     }
 
     @rest = rest[segment.bytes.size + 1..]
-    @count = number
+    @last_number = number
     @delimiters = segment.delimiters
     segment
   }
