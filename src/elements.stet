@@ -1,4 +1,7 @@
 // Reads the elements that the rules give a form, and fails at one that doesn't have it (R7).
+import time
+import ./items { Code }
+import ./quantities { Thousandths }
 import ./segments { Segment }
 
 // An element of any size, or none if it's absent or empty.
@@ -27,4 +30,22 @@ pub fn text(segment: Segment, position: Int, min_size: Int, max_size: Int) -> St
 pub fn number(segment: Segment, position: Int, min_digits: Int, max_digits: Int) -> Int {
   digits = text(segment, position, min_digits, max_digits)
   digits.parse_digits(10) else fail segment.fault(:bad_element)
+}
+
+pub fn optional_code(segment: Segment, position: Int) -> Code? {
+  Code(try optional_text(segment, position, 2, 2))
+}
+
+pub fn code(segment: Segment, position: Int) -> Code { Code(text(segment, position, 2, 2)) }
+
+pub fn quantity(segment: Segment, position: Int) -> Thousandths {
+  quantities.parse(required(segment, position)) else fail segment.fault(:bad_element)
+}
+
+// A real date, written YYYYMMDD, in the years 0001 to 9999.
+pub fn date(segment: Segment, position: Int) -> time.Date {
+  digits = number(segment, position, 8, 8)
+  year = digits / 10_000
+  if year == 0 { fail segment.fault(:bad_element) }
+  time.Date.of(year, digits / 100 % 100, digits % 100) else fail segment.fault(:bad_element)
 }

@@ -13,6 +13,8 @@ pub table Kind     | code: Str {
   count_mismatch   | "count-mismatch"
   control_mismatch | "control-mismatch"
   duplicate        | "duplicate"
+  missing_segment  | "missing-segment"
+  no_disposition   | "no-disposition"
 }
 
 // A broken rule, and the number of the segment that broke it, counting from 1 across the input.

@@ -1,0 +1,134 @@
+// The third pass, which reads the items of each transaction set (R11 to R15).
+import time
+import ./elements
+import ./faults { Fault }
+import ./items { Code, Item, Notice }
+import ./quantities { Thousandths }
+import ./segments { Segment, Segments }
+
+const default_unit = Code("EA")
+
+// What a BLI says, and its segment's number.
+type ItemLine { segment: Int, qualifier: Code, product: Str, quantity: Thousandths, unit: Code }
+
+// What an RDR says.
+type Handling { disposition: Code? = none, reason: Str? = none }
+
+// Returns the items in input order. The input must have passed the first two passes.
+pub fn read(input: [u8]) -> List<Item> {
+  var rest = Segments(input), sender = "", found = List<Item>()
+  while rest.next() is some(segment) {
+    if segment.id is :isa { sender = read_sender(segment) }
+    if segment.id is :st { read_set(sender, edit rest, edit found) }
+  }
+
+  found
+}
+
+// Reads from just after an ST up to its SE, and adds the set's items to `found`.
+fn read_set(sender: Str, edit rest: Segments, edit found: List<Item>) {
+  first = next_in_set(edit rest)
+  if first.id is not :bgn { fail first.fault(:missing_segment) }
+  (purpose, reference, date) = read_beginning(first)
+  notice = Frozen.of(Notice { sender, reference, purpose, date })
+
+  (defaults, first_boundary) = read_to_boundary(edit rest)
+  var boundary = first_boundary
+  while boundary.id is :bli {
+    line = read_item_line(boundary)
+    (own, next_boundary) = read_to_boundary(edit rest)
+    found.push(complete_item(notice, line, own, defaults))
+    boundary = next_boundary
+  }
+}
+
+// Reads up to the next BLI or SE. Returns what the RDR on the way said, and that BLI or SE. It
+// isn't checked yet, because a fault of the item that it ends comes first (R14).
+fn read_to_boundary(edit rest: Segments) -> (Handling, Segment) {
+  var handling: Handling? = none
+  loop {
+    segment = next_in_set(edit rest)
+
+    // A repeated segment has its elements checked before it's called a duplicate (R1).
+    match segment.id {
+      :bli | :se => return (handling else Handling {}, segment)
+      :bgn => {
+        _ = read_beginning(segment)
+        fail segment.fault(:duplicate)
+      }
+      :rdr => {
+        given = read_handling(segment)
+        if handling is not none { fail segment.fault(:duplicate) }
+        handling = given
+      }
+      :other => {}
+      :isa | :iea | :gs | :ge | :st => panic("the second pass found the envelopes in order")
+    }
+  }
+}
+
+fn next_in_set(edit rest: Segments) -> Segment {
+  rest.next() else panic("the second pass found every set closed")
+}
+
+// An item takes its disposition and its reason, each separately, from its own RDR or else from its
+// set's defaults (R14).
+fn complete_item(
+  notice: Frozen<Notice>,
+  line: ItemLine,
+  own: Handling,
+  defaults: Handling,
+) -> Item {
+  from line, own, defaults
+  claim fails == (own.disposition is none and defaults.disposition is none)
+  claim if succeeds {
+    result.disposition
+      == if own.disposition is none { defaults.disposition } else { own.disposition }
+  }
+
+  claim if succeeds {
+    result.reason == if own.reason is none { defaults.reason } else { own.reason }
+  }
+
+  disposition = own.disposition
+    else defaults.disposition
+    else fail Fault { kind: :no_disposition, segment: line.segment }
+
+  Item {
+    notice,
+    qualifier: line.qualifier,
+    product: line.product,
+    quantity: line.quantity,
+    unit: line.unit,
+    disposition,
+    reason: own.reason else defaults.reason,
+  }
+}
+
+fn read_sender(isa: Segment) -> Str {
+  padded = isa.element(6).utf8() else panic("the first pass found the header's elements printable")
+  padded.trim_end_chars(" ")
+}
+
+// This and the next two read their elements by position, so that the first fault is the one
+// reported.
+fn read_beginning(bgn: Segment) -> (Code, Str, time.Date) {
+  (elements.code(bgn, 1), elements.text(bgn, 2, 1, 30), elements.date(bgn, 3))
+}
+
+fn read_item_line(bli: Segment) -> ItemLine {
+  ItemLine {
+    segment: bli.number,
+    qualifier: elements.code(bli, 1),
+    product: elements.text(bli, 2, 1, 48),
+    quantity: elements.quantity(bli, 3),
+    unit: elements.optional_code(bli, 4) else default_unit,
+  }
+}
+
+fn read_handling(rdr: Segment) -> Handling {
+  Handling {
+    disposition: elements.optional_code(rdr, 1),
+    reason: elements.optional_text(rdr, 2, 2, 3),
+  }
+}

@@ -1,0 +1,33 @@
+// What a valid input holds.
+import time
+import ./quantities { Thousandths }
+
+// Two ASCII characters, such as EA. Codes compare in byte order.
+pub data Code { first: u8, second: u8 }
+
+pub Code is Ordered
+
+pub Code is Shown {
+  fn text(self) -> Text { "{Char(@first)}{Char(@second)}" }
+}
+
+pub fn Code.new(text: Str) -> Code {
+  require text.size == 2
+
+  Code { first: text[0], second: text[1] }
+}
+
+// What all the items of one transaction set have in common.
+pub data Notice { sender: Text, reference: Text, purpose: Code, date: time.Date }
+
+// A returned item, with its set's defaults filled in. An input can hold six million of these, so
+// they share their notice and borrow their text from the input.
+pub data Item {
+  notice: Frozen<Notice>,
+  qualifier: Code,
+  product: Str,
+  quantity: Thousandths,
+  unit: Code,
+  disposition: Code,
+  reason: Str?,
+}
