@@ -1,0 +1,12 @@
+// The lines of the output. No field can hold a tab or an LF, since data is bytes 32 to 126.
+import ./items { Item }
+import ./quantities
+
+pub fn of_item(item: Item) -> Text {
+  notice = item.notice
+  quantity = quantities.format(item.quantity)
+  var line = "{notice.sender}\t{notice.reference}\t{notice.purpose}\t{notice.date}\t"
+  line.add("{item.qualifier}\t{item.product}\t{quantity}\t{item.unit}\t")
+  line.add("{item.disposition}\t{item.reason else ""}\n")
+  line
+}
