@@ -1,6 +1,7 @@
 // The lines of the output. No field can hold a tab or an LF, since data is bytes 32 to 126.
 import ./items { Item }
 import ./quantities
+import ./totals { Row }
 
 pub fn of_item(item: Item) -> Text {
   notice = item.notice
@@ -9,4 +10,10 @@ pub fn of_item(item: Item) -> Text {
   line.add("{item.qualifier}\t{item.product}\t{quantity}\t{item.unit}\t")
   line.add("{item.disposition}\t{item.reason else ""}\n")
   line
+}
+
+pub fn of_row(row: Row) -> Text {
+  category = row.category
+  sum = quantities.format(row.total.sum)
+  "{category.purpose}\t{category.disposition}\t{category.unit}\t{row.total.count}\t{sum}\n"
 }

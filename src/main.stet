@@ -1,17 +1,19 @@
-// x12returns [FILE]
+// x12returns [--totals] [FILE]
 //
-// Lists the returned items in an X12 180 file. This is the only module that reads or writes.
+// Lists or totals the returned items in an X12 180 file. This is the only module that reads or
+// writes.
 import io
 import system
 import ./faults { EmptyInput, Fault }
 import ./items { Item }
 import ./lines
 import ./reader
+import ./totals
 
 const max_input_bytes = 67_108_864
 
 // With no `file`, the input is standard input.
-data Options { file: Path? }
+data Options { wants_totals: Bool, file: Path? }
 
 // The failures that come before the input is looked at.
 table Refusal | code: Str    | exit_code: u8 {
@@ -24,14 +26,19 @@ table Refusal | code: Str    | exit_code: u8 {
 // This doesn't use std/cli, which accepts --help and --, and refuses an empty FILE. The spec has
 // other answers for all three.
 fn read_options() -> Options {
-  var operand: system.Setting? = none
+  var wants_totals = false, operand: system.Setting? = none
   for argument in Env.args() {
-    is_option = argument.starts_with("-") and argument != "-"
-    if is_option or operand is not none { fail Refusal.usage }
-    operand = argument
+    is_operand = argument == "-" or not argument.starts_with("-")
+    if is_operand and operand is none {
+      operand = argument
+    } else if argument == "--totals" and not wants_totals {
+      wants_totals = true
+    } else {
+      fail Refusal.usage
+    }
   }
 
-  Options { file: path_of(operand else "-") }
+  Options { wants_totals, file: path_of(operand else "-") }
 }
 
 // Returns none for standard input.
@@ -55,6 +62,10 @@ fn print_items(items: [Item]) {
   io.with_stdout(add => for item in items { add(lines.of_item(item)) })
 }
 
+fn print_totals(items: [Item]) {
+  io.with_stdout(add => for row in totals.rows(items) { add(lines.of_row(row)) })
+}
+
 fn run() {
   // Nothing is printed until the whole input has passed.
   claim before io.with_stdout(_) { reader.read returned _ }
@@ -62,7 +73,8 @@ fn run() {
 
   options = read_options()
   input = read_input(options.file)
-  print_items(reader.read(input))
+  items = reader.read(input)
+  if options.wants_totals { print_totals(items) } else { print_items(items) }
 }
 
 fn report(exit_code: u8, message: Str) -> u8 {

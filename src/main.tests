@@ -41,6 +41,42 @@ test "each interchange has its own delimiters" with scenarios {
   })
 }
 
+test "the given example of totals" with scenarios {
+  input = "ISA|00|          |00|          |ZZ|SHOP           |ZZ|DEPOT          |240229|1200|U|"
+    + "00401|000000001|0|P|:\nGS|AN|SHOP|DEPOT|20240229|1200|1|X|004010VICS\nST|180|0001\n"
+    + "BGN|00|R2|20240229\nBLI|UP|1|0.1|LB\nRDR|RT\nBLI|UP|2|.2|LB\nRDR|RT\nBLI|UP|3|4\nRDR|CR\n"
+    + "SE|9|0001\nGE|1|001\nIEA|1|000000001\n"
+  stdout = "00\tCR\tEA\t1\t4\n00\tRT\tLB\t2\t0.3\n"
+  with_tool(() => {
+    expect run_command("--totals", input: input) == CommandResult { stdout }
+  })
+}
+
+test "totals span the sets, and sort in byte order by purpose, disposition and unit"
+    with scenarios {
+  input = with_sets([
+    "BGN*13*R1*20240115~RDR*AA~BLI*UP*1*999999999.999~",
+    "{bgn}RDR*aa~BLI*UP*1*1~BLI*UP*1*2*LB~RDR*ZZ~BLI*UP*1*3*E ~RDR*ZZ~BLI*UP*1*4~RDR*ZZ~",
+    "BGN*13*R3*20240116~BLI*VN*2*.001*EA~RDR*AA*DM~",
+  ])
+  stdout = "00\tZZ\tE \t1\t3\n00\tZZ\tEA\t1\t4\n00\tZZ\tLB\t1\t2\n00\taa\tEA\t1\t1\n"
+    + "13\tAA\tEA\t2\t1000000000\n"
+  with_tool(() => {
+    expect run_command("--totals", input: input) == CommandResult { stdout }
+    expect run_command("--totals", input: with_sets([bgn])) == CommandResult {}
+  })
+}
+
+test "--totals comes before or after FILE, and only once" with scenarios {
+  stdout = "00\tRT\tEA\t1\t2\n00\tSC\tLB\t1\t1.5\n"
+  with_tool(() => {
+    expect run_command("--totals a.edi") == CommandResult { stdout }
+    expect run_command("a.edi --totals") == CommandResult { stdout }
+    expect run_command("--totals a.edi --totals") == refusal(2, "usage")
+    expect run_command("--totals=yes a.edi") == refusal(2, "usage")
+  })
+}
+
 test "the given examples of faults" with scenarios {
   one_item = with_sets(["{bgn}BLI*UP*111*1~RDR*RT~"])
   with_tool(() => {
