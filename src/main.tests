@@ -1,5 +1,7 @@
 // These tests run the real main on a simulated machine.
 import server/scenarios { CommandResult, run_command, start_command }
+import ./documents { Step }
+import ./model
 import ./samples { bgn, gs, iea, isa, with_sets }
 
 const example = "{isa}{gs}ST*180*0001~BGN*00*RMA1*20240115~RDR*RT*DM~BLI*UP*111*2~"
@@ -128,4 +130,18 @@ test "a reader that goes away ends the tool with 141" with scenarios {
     process.close_output()
     expect process.wait_for_exit(1m) == 141
   })
+}
+
+fn expect_as_modeled(input: [u8]) {
+  for wants_totals in [false, true] {
+    expected = (CommandResult { stdout: model.output(input, wants_totals) }) catch rejected {
+      refusal(1, rejected.message)
+    }
+
+    expect run_command(if wants_totals { "--totals" } else { "" }, input: input) == expected
+  }
+}
+
+test "valid inputs print what the model does" (steps: List<Step>) with scenarios {
+  with_tool(() => expect_as_modeled(documents.write(documents.build(steps))))
 }

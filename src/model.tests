@@ -1,0 +1,256 @@
+// A slow, plain version of the spec, for tests to compare the program with. It calls none of the
+// program's code, so that one mistake can't be in both.
+
+// What follows "error: ".
+pub data Rejected { message: Text }
+
+// parts[0] is the ID.
+type Piece { number: Int, parts: List<List<u8>>, component: u8 }
+
+// The ten fields of an item's line, with the quantity in thousandths.
+type Line = List<Text>
+
+// Returns what the program should print.
+pub fn output(input: [u8], wants_totals: Bool) -> Text {
+  pieces = split(input)
+  check_envelopes(pieces)
+  var lines = read_lines(pieces)
+  if wants_totals { lines = total(lines) }
+
+  var text = ""
+  for edit line in lines {
+    at = if wants_totals { 4 } else { 6 }
+    line[at] = decimal(line[at])
+    text.add(line.join("\t") + "\n")
+  }
+
+  text
+}
+
+fn insist(holds: Bool, code: Str, number: Int) {
+  if not holds { fail Rejected { message: "{code} at segment {number}" } }
+}
+
+fn value(digits: Str) -> Int { digits.to_int() else panic("these are digits") }
+
+fn is_digits(text: Str) -> Bool { text.bytes.all(byte => "0123456789".has(byte)) }
+
+fn is_capital(byte: u8) -> Bool { "ABCDEFGHIJKLMNOPQRSTUVWXYZ".has(byte) }
+
+// R2 to R5.
+fn split(input: [u8]) -> List<Piece> {
+  var pieces = List<Piece>(), at = 0, marks = List<u8>()
+  loop {
+    while at < input.size and " \r\n".has(input[at]) { at += 1 }
+    if at == input.size { break }
+
+    number = pieces.size + 1
+    is_header = input[at..].starts_with("ISA")
+    insist(is_header or number > 1, "no-header", number)
+    var end = at
+    if is_header {
+      end += 105
+      insist(end < input.size, "truncated", number)
+      marks = [input[at + 3], input[at + 104], input[at + 105]]
+      insist(is_good_header(input[at..end], marks), "bad-header", number)
+    } else {
+      while end < input.size and input[end] != marks[2] { end += 1 }
+      insist(end < input.size, "truncated", number)
+    }
+
+    parts = input[at..end].split(marks[0]).map(part => copy part)
+    id = parts[0]
+    insist(id.size is 2 | 3 and is_capital(id[0]), "bad-segment", number)
+    insist(id.all(byte => is_capital(byte) or byte.is_digit()), "bad-segment", number)
+    insist(input[at..end].all(byte => byte is 32..=126 or marks.has(byte)), "bad-segment", number)
+    pieces.push(Piece { number, parts, component: marks[1] })
+    at = end + 1
+  }
+
+  if pieces.is_empty() { fail Rejected { message: "empty-input" } }
+  pieces
+}
+
+fn is_good_header(header: [u8], marks: [u8]) -> Bool {
+  if Set.of(marks).size < 3 or marks[..2].has('\r') or marks[..2].has('\n') { return false }
+  if marks.any(mark => mark is 'A'..='Z' | 'a'..='z' | '0'..='9' | ' ') { return false }
+
+  separators = [4, 7, 18, 21, 32, 35, 51, 54, 70, 77, 82, 84, 90, 100, 102, 104]
+  for position in 4..=104 {
+    byte = header[position - 1]
+    is_data = byte is 32..=126 and not marks.has(byte)
+    if not (if separators.has(position) { byte == marks[0] } else { is_data }) { return false }
+  }
+
+  true
+}
+
+fn Piece.raw(self, position: Int) -> Text {
+  if position < @parts.size { @parts[position].utf8_lossy() } else { "" }
+}
+
+fn Piece.need(self, holds: Bool, code: Str) { insist(holds, code, @number) }
+
+// R7. An optional element that's absent is "".
+fn Piece.text(self, position: Int, low: Int = 1, high: Int = 9999, optional: Bool = false) -> Text {
+  text = @raw(position)
+  if text == "" {
+    @need(optional, "missing-element")
+  } else {
+    @need(low <= text.size <= high and not @parts[position].has(@component), "bad-element")
+  }
+
+  text
+}
+
+fn Piece.digits(self, position: Int, low: Int, high: Int) -> Text {
+  text = @text(position, low, high)
+  @need(is_digits(text), "bad-element")
+  "{value(text)}"
+}
+
+// An envelope that is open.
+type Open { control: Text, count: Int = 0, inner_keys: List<Text> = [] }
+
+// R6 to R10. The bottom of the stack stands for the whole input.
+fn check_envelopes(pieces: [Piece]) {
+  var stack: List<Open> = [Open { control: "" }]
+  for piece in pieces {
+    id = piece.raw(0)
+    depth = stack.size - 1
+    if ["ISA", "GS", "ST"].find(id) is some(level) {
+      piece.need(depth == level, "bad-order")
+      control = opening_control(piece)
+      key = if id == "ISA" { piece.raw(5) + piece.raw(6) + control } else { control }
+      piece.need(not stack[depth].inner_keys.has(key), "duplicate")
+      stack[depth].inner_keys.push(key)
+      stack[depth].count += 1
+      stack.push(Open { control, count: if id == "ST" { 2 } else { 0 } })
+    } else if ["IEA", "GE", "SE"].find(id) is some(level) {
+      piece.need(depth == level + 1 and stack[depth].count > 0, "bad-order")
+      count = piece.digits(1, 1, 10)
+      control = match id {
+        "IEA" => piece.digits(2, 9, 9)
+        "GE" => piece.digits(2, 1, 9)
+        else => piece.text(2, 4, 9)
+      }
+
+      piece.need(value(count) == stack[depth].count, "count-mismatch")
+      piece.need(control == stack[depth].control, "control-mismatch")
+      stack.truncate(depth)
+    } else {
+      piece.need(depth == 3, "bad-order")
+      stack[depth].count += 1
+    }
+  }
+
+  insist(stack.size == 1, "unclosed", pieces.size)
+}
+
+fn opening_control(piece: Piece) -> Text {
+  if piece.raw(0) == "ISA" {
+    piece.need(piece.text(12) == "00401", "unsupported")
+    return piece.digits(13, 9, 9)
+  }
+
+  if piece.raw(0) == "ST" {
+    piece.need(piece.text(1) == "180", "unsupported")
+    return piece.text(2, 4, 9)
+  }
+
+  piece.need(piece.text(1) == "AN", "unsupported")
+  control = piece.digits(6, 1, 9)
+  piece.need(piece.text(8).starts_with("004010"), "unsupported")
+  control
+}
+
+// R11 to R15. `open_item` is the number of the BLI whose line is the last one so far, or 0.
+fn read_lines(pieces: [Piece]) -> List<Line> {
+  var lines = List<Line>(), sender = "", heading = List<Text>(), previous = ""
+  var defaults: List<Text> = ["", ""], has_rdr = false, open_item = 0
+  for piece in pieces {
+    id = piece.raw(0)
+    if previous == "ST" { piece.need(id == "BGN", "missing-segment") }
+    if id is "BLI" | "SE" {
+      if open_item > 0 {
+        insist(lines[lines.size - 1][8] != "", "no-disposition", open_item)
+      }
+
+      open_item = 0
+      has_rdr = false
+    }
+
+    match id {
+      "ISA" => sender = piece.raw(6).trim_end()
+      "BGN" => {
+        purpose = piece.text(1, 2, 2)
+        heading = [sender, piece.text(2, 1, 30), purpose, date(piece)]
+        piece.need(previous == "ST", "duplicate")
+        defaults = ["", ""]
+      }
+      "BLI" => {
+        var line = heading + [piece.text(1, 2, 2), piece.text(2, 1, 48), quantity(piece)]
+        unit = piece.text(4, 2, 2, optional: true)
+        line.push(if unit == "" { "EA" } else { unit })
+        lines.push(line + defaults)
+        open_item = piece.number
+      }
+      "RDR" => {
+        given = [piece.text(1, 2, 2, optional: true), piece.text(2, 2, 3, optional: true)]
+        piece.need(not has_rdr, "duplicate")
+        has_rdr = true
+        for index, code in given {
+          if code == "" { continue }
+          if open_item > 0 {
+            lines[lines.size - 1][8 + index] = code
+          } else {
+            defaults[index] = code
+          }
+        }
+      }
+      else => {}
+    }
+
+    previous = id
+  }
+
+  lines
+}
+
+fn date(bgn: Piece) -> Text {
+  text = bgn.text(3, 8, 8)
+  bgn.need(is_digits(text), "bad-element")
+  (year, month, day) = (value(text[..4]), value(text[4..6]), value(text[6..]))
+  is_leap = year % 400 == 0 or (year % 4 == 0 and year % 100 != 0)
+  days = [31, if is_leap { 29 } else { 28 }, 31, 30, 31, 30, 31, 31, 30, 31, 30, 31]
+  bgn.need(year >= 1 and 1 <= month <= 12 and 1 <= day <= days[month - 1], "bad-element")
+  "{text[..4]}-{text[4..6]}-{text[6..]}"
+}
+
+fn quantity(bli: Piece) -> Text {
+  text = bli.text(3)
+  parts = text.split('.').list()
+  fits = parts.size == 1 or (parts.size == 2 and 1 <= parts[1].size <= 3)
+  bli.need(fits and parts[0].size <= 9 and parts.all(part => is_digits(part)), "bad-element")
+  thousandths = parts[0] + (parts.get(1) else "").pad_end(3, '0')
+  bli.need(value(thousandths) > 0, "bad-element")
+  thousandths
+}
+
+fn decimal(thousandths: Str) -> Text {
+  digits = value(thousandths).zero_pad(4)
+  var text = "{digits[..digits.size - 3]}.{digits[digits.size - 3..]}"
+  while text.ends_with("0") { text.truncate(text.size - 1) }
+  text.trim_suffix(".")
+}
+
+fn category(line: Line) -> List<Text> { [line[2], line[8], line[7]] }
+
+fn total(lines: [Line]) -> List<Line> {
+  var categories = lines.map(line => category(line)).sorted()
+  categories.dedup()
+  categories.map(wanted => {
+    members = lines.filter(line => category(line) == wanted)
+    wanted + ["{members.size}", "{members.sum(line => value(line[6]))}"]
+  })
+}
