@@ -25,6 +25,16 @@ pub type Step =
   | ignored
   | open(opening: Opening, purpose: Word, defaults: Rdr?)
 
+pub const every_kind_of_step: List<Step> = [
+  :item(:tenths, :lower, Rdr { disposition: :spaced, reason: :usual }),
+  :ignored,
+  :open(:set, :usual, Rdr { disposition: :lower, reason: :upper }),
+  :item(:whole, none, none),
+  :open(:group, :lower, none),
+  :open(:interchange, :upper, none),
+  :item(:largest, none, none),
+]
+
 // Each segment is its ID and its elements. A > in one stands for the component separator.
 pub type Document = List<List<Text>>
 

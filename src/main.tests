@@ -1,6 +1,7 @@
 // These tests run the real main on a simulated machine.
 import server/scenarios { CommandResult, run_command, start_command }
-import ./documents { Step }
+import ./damage { Edit }
+import ./documents { Step, every_kind_of_step }
 import ./model
 import ./samples { bgn, gs, iea, isa, with_sets }
 
@@ -144,4 +145,37 @@ fn expect_as_modeled(input: [u8]) {
 
 test "valid inputs print what the model does" (steps: List<Step>) with scenarios {
   with_tool(() => expect_as_modeled(documents.write(documents.build(steps))))
+}
+
+test "P6: inputs with edited segments end as the model says" (
+  steps: List<Step>,
+  edits: List<Edit>,
+  mends_counts: Bool,
+) with scenarios {
+  var document = documents.build(steps)
+  for change in edits.first_items(3) { damage.apply(edit document, change) }
+  if mends_counts { damage.mend_counts(edit document) }
+  with_tool(() => expect_as_modeled(documents.write(document)))
+}
+
+test "P6: inputs with changed bytes end as the model says" (
+  steps: List<Step>,
+  position: u16,
+  removed: u8,
+  inserted: List<u8>,
+) with scenarios {
+  whole = documents.write(documents.build(steps))
+  start = Int(position) % whole.size
+  end = min(start + removed, whole.size)
+  with_tool(() => {
+    expect_as_modeled(concat([whole[..start], inserted, whole[end..]]))
+    expect_as_modeled(whole[..start])
+  })
+}
+
+test "P6: any bytes end as the model says" (bytes: List<u8>) with scenarios {
+  with_tool(() => {
+    expect_as_modeled(bytes)
+    expect_as_modeled(concat([isa, bytes]))
+  })
 }

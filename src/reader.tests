@@ -1,5 +1,8 @@
-import ./documents { Step, Style }
+import ./damage
+import ./documents { Step, Style, every_kind_of_step }
+import ./faults { EmptyInput, Fault }
 import ./lines
+import ./model
 import ./totals
 
 // Returns both of the program's outputs.
@@ -37,16 +40,6 @@ test "P4: other delimiters leave the output unchanged" (
   expect outputs(rewritten) == outputs(documents.write(document))
 }
 
-const every_kind_of_step: List<Step> = [
-  :item(:tenths, :lower, documents.Rdr { disposition: :spaced, reason: :usual }),
-  :ignored,
-  :open(:set, :usual, documents.Rdr { disposition: :lower, reason: :upper }),
-  :item(:whole, none, none),
-  :open(:group, :lower, none),
-  :open(:interchange, :upper, none),
-  :item(:largest, none, none),
-]
-
 test "P4: every allowed byte works as each delimiter" {
   byte = u8(each(0..256))
   bytes: Style = each((byte, '>', '~'), ('*', byte, '~'), ('*', '>', byte))
@@ -69,4 +62,50 @@ test "P5: a valid input fails without any one of its segments" (steps: List<Step
   }
 
   expect start == whole.size
+}
+
+fn expect_as_modeled(input: [u8]) {
+  expected = model.output(input, false) catch rejected { rejected.message }
+  actual = outputs(input).0.join("") catch failure {
+    match failure {
+      Fault(fault) => "{fault.kind.code} at segment {fault.segment}"
+      EmptyInput(_) => "empty-input"
+    }
+  }
+
+  expect actual == expected
+}
+
+// Generated edits seldom hit a given rule's boundary, so these three try every single edit.
+test "every odd value in every element ends as the model says" {
+  whole = documents.build(every_kind_of_step)
+  at = each(0..whole.size)
+  for position in 1..=whole[at].size {
+    for value in 0..damage.values.size {
+      var document = copy whole
+      damage.apply(edit document, :set_element(u8(at), u8(position), u8(value)))
+      expect_as_modeled(documents.write(document))
+    }
+  }
+}
+
+test "every segment copied to every place ends as the model says" {
+  whole = documents.build(every_kind_of_step)
+  source = each(0..whole.size)
+  for target in 0..=whole.size {
+    var document = copy whole
+    damage.apply(edit document, :insert_copy(u8(source), u8(target)))
+    damage.mend_counts(edit document)
+    expect_as_modeled(documents.write(document))
+  }
+}
+
+test "every byte changed to each kind of byte ends as the model says" {
+  whole = documents.write(documents.build(every_kind_of_step))
+  byte: u8 = each('*', '>', '~', ' ', '\n', '\t', '0', 'A', 'a', '.', u8(127), u8(128))
+  for at in 0..whole.size {
+    var input = copy whole
+    input[at] = byte
+    expect_as_modeled(input)
+  }
 }
