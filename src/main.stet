@@ -2,6 +2,8 @@
 //
 // Lists or totals the returned items in an X12 180 file. This is the only module that reads or
 // writes.
+must only panic explicitly
+
 import io
 import system
 import ./faults { EmptyInput, Fault }

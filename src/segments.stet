@@ -11,7 +11,7 @@ pub type Id = isa | iea | gs | ge | st | se | bgn | bli | rdr | other
 
 // `bytes` runs from the ID up to the terminator, which it leaves out.
 pub type Segment {
-  pub readonly number: Int,
+  pub readonly number: Size,
   pub readonly id: Id,
   pub readonly delimiters: Delimiters,
   bytes: [u8],
@@ -26,7 +26,9 @@ pub fn Segment.fault(self, kind: Kind) -> Fault { Fault { kind, segment: @number
 
 // Yields an input's segments in order, and fails at the first one that can't be split. Each pass
 // splits the input afresh, since a list of its segments could take many times the input's memory.
-pub type Segments { rest: [u8], pub readonly last_number: Int = 0, delimiters: Delimiters? = none }
+pub type Segments { rest: [u8], pub readonly last_number: Size = 0, delimiters: Delimiters? = none }
+  // Each segment uses up at least one byte, so its number always fits in a Size.
+  claim @last_number + @rest.size <= 1 << 56
 
 pub fn Segments.new(input: [u8]) -> Segments { Segments { rest: input } }
 
@@ -55,7 +57,7 @@ pub fn check(input: [u8]) {
   if Segments(input).count() == 0 { fail EmptyInput {} }
 }
 
-fn split_header(rest: [u8], number: Int) -> Segment {
+fn split_header(rest: [u8], number: Size) -> Segment {
   if rest.size < header_size { fail Fault { kind: :truncated, segment: number } }
 
   delimiters = Delimiters { element: rest[3], component: rest[104], terminator: rest[105] }
@@ -81,7 +83,7 @@ fn has_header_layout(bytes: [u8], delimiters: Delimiters) -> Bool {
   true
 }
 
-fn split_ordinary(rest: [u8], number: Int, delimiters: Delimiters) -> Segment {
+fn split_ordinary(rest: [u8], number: Size, delimiters: Delimiters) -> Segment {
   end = rest.find(delimiters.terminator) else fail Fault { kind: :truncated, segment: number }
   bytes = rest[..end]
   id = bytes[..bytes.find_or_end(delimiters.element)]

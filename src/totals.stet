@@ -6,8 +6,10 @@ pub data Category { purpose: Code, disposition: Code, unit: Code }
 
 Category is Ordered
 
-// The sum is in thousandths, and is wide enough for any list of items.
-pub data Total { count: Int = 0, sum: i128 = 0 }
+// In thousandths. It's wide enough for any list of items.
+pub type Sum = i128 where it >= 0
+
+pub data Total { count: Int = 0, sum: Sum = 0 }
 
 pub data Row { category: Category, total: Total }
 
