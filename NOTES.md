@@ -6,7 +6,8 @@
 - **Are GS06 `1` and `01` duplicates?** R9 compares them as numbers, and R10 doesn't say. They are.
 - **What is a group with no sets, or an interchange with no groups?** R6 wants one or more, so the
   GE or IEA is `bad-order`, even if it declares a count of 0.
-- **What if the output can't be written?** The spec lists no such failure. The run never exits 0.
+- **What if the output can't be written?** The spec lists no such failure. It is
+  `error: unwritable` with exit 101, or a quiet exit 141 if the reader has closed the pipe.
 
 ## Rules that must always hold
 1. Nothing is printed unless the whole input is valid. A failure is one listed line on standard
