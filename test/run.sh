@@ -39,3 +39,11 @@ expect_run 3 '' 'error: not-found\n' a.edi/below
 expect_run 3 '' 'error: not-found\n' ''
 expect_run 3 '' 'error: unreadable\n' .
 expect_run 3 '' 'error: unreadable\n' < .
+
+# Output that was lost is never a success.
+if [ -c /dev/full ]; then
+  code=0
+  "$PROGRAM" a.edi > /dev/full 2> err || code=$?
+  echo 'error: unwritable' | diff - err
+  [ "$code" = 101 ]
+fi
