@@ -16,6 +16,8 @@ pub type Segment {
   pub readonly delimiters: Delimiters,
   bytes: [u8],
 }
+  // No pass ever sees a segment whose delimiters could be taken for data (P1).
+  claim @delimiters.are_allowed()
 
 // Returns the element at a position, counting from 1. One that's absent is empty.
 pub fn Segment.element(self, position: Int) -> [u8] {
@@ -29,6 +31,7 @@ pub fn Segment.fault(self, kind: Kind) -> Fault { Fault { kind, segment: @number
 pub type Segments { rest: [u8], pub readonly last_number: Size = 0, delimiters: Delimiters? = none }
   // Each segment uses up at least one byte, so its number always fits in a Size.
   claim @last_number + @rest.size <= 1 << 56
+  claim if @delimiters is some(delimiters) { delimiters.are_allowed() }
 
 pub fn Segments.new(input: [u8]) -> Segments { Segments { rest: input } }
 
@@ -58,6 +61,13 @@ pub fn check(input: [u8]) {
 }
 
 fn split_header(rest: [u8], number: Size) -> Segment {
+  // An accepted header's delimiters are its bytes 4, 105 and 106, and they have passed P1's check.
+  claim if succeeds {
+    result.delimiters
+        == Delimiters { element: rest[3], component: rest[104], terminator: rest[105] }
+      and result.delimiters.are_allowed()
+  }
+
   if rest.size < header_size { fail Fault { kind: :truncated, segment: number } }
 
   delimiters = Delimiters { element: rest[3], component: rest[104], terminator: rest[105] }
@@ -84,6 +94,8 @@ fn has_header_layout(bytes: [u8], delimiters: Delimiters) -> Bool {
 }
 
 fn split_ordinary(rest: [u8], number: Size, delimiters: Delimiters) -> Segment {
+  proved require delimiters.are_allowed()
+
   end = rest.find(delimiters.terminator) else fail Fault { kind: :truncated, segment: number }
   bytes = rest[..end]
   id = bytes[..bytes.find_or_end(delimiters.element)]
