@@ -1,6 +1,7 @@
 // The first pass, which splits the input into segments (R2 to R5).
 import ./delimiters { Delimiters }
 import ./faults { EmptyInput, Fault, Kind }
+import ./rules/splitting { Piece, Split }
 
 const header_size = 106
 const header_widths = [2, 10, 2, 10, 2, 15, 2, 15, 6, 4, 1, 5, 9, 1, 1]  // ISA01 to ISA15
@@ -19,8 +20,19 @@ pub type Segment {
   // No pass ever sees a segment whose delimiters could be taken for data (P1).
   claim @delimiters.are_allowed()
 
+pub spec fn Segment.piece(self) -> Piece {
+  Piece { id: @id, delimiters: @delimiters, bytes: @bytes }
+}
+
+// It's the segment that has its number, among all of an input's.
+pub spec fn Segment.is_in(self, all: [Piece]) -> Bool {
+  1 <= @number <= all.size and @piece() == all[@number - 1]
+}
+
 // Returns the element at a position, counting from 1. One that's absent is empty.
 pub fn Segment.element(self, position: Int) -> [u8] {
+  claim result == @piece().element(position)
+
   @bytes.split(@delimiters.element).get(position) else []
 }
 
@@ -28,15 +40,43 @@ pub fn Segment.fault(self, kind: Kind) -> Fault { Fault { kind, segment: @number
 
 // Yields an input's segments in order, and fails at the first one that can't be split. Each pass
 // splits the input afresh, since a list of its segments could take many times the input's memory.
-pub type Segments { rest: [u8], pub readonly last_number: Size = 0, delimiters: Delimiters? = none }
+pub type Segments {
+  rest: [u8],
+  pub readonly last_number: Size = 0,
+  delimiters: Delimiters? = none,
+  pub readonly whole: ProofOnly<Split>,  // how the spec splits the whole input
+}
   // Each segment uses up at least one byte, so its number always fits in a Size.
   claim @last_number + @rest.size <= 1 << 56
   claim if @delimiters is some(delimiters) { delimiters.are_allowed() }
+  claim @last_number <= @whole.pieces.size
+    and splitting.split(@rest, @delimiters)
+      == Split { pieces: @whole.pieces[@last_number..], fault: @whole.fault }
 
-pub fn Segments.new(input: [u8]) -> Segments { Segments { rest: input } }
+pub fn Segments.new(input: [u8]) -> Segments {
+  claim result.whole == splitting.split(input, none) and result.last_number == 0
+
+  Segments { rest: input, whole: proof_only(splitting.split(input, none)) }
+}
 
 pub Segments is Iterator {
   fn next(edit self) -> Segment? fails Fault {
+    // It yields each of the spec's segments in turn, and then ends or fails as the spec says.
+    claim @whole == old @whole
+    claim if old @last_number < @whole.pieces.size {
+      succeeds
+        and result is some(segment)
+        and segment.is_in(@whole.pieces)
+        and segment.number == old @last_number + 1
+        and @last_number == segment.number
+    } else if @whole.fault is some(kind) {
+      fails Fault { kind: found, segment: number }
+        and found == kind
+        and number == old @last_number + 1
+    } else {
+      succeeds and result is none and @last_number == old @last_number
+    }
+
     rest = @rest[@rest.skip(0, blanks)..]
     if rest.is_empty() { return none }
 
@@ -57,10 +97,30 @@ pub Segments is Iterator {
 
 // Fails unless the whole input splits into one or more segments.
 pub fn check(input: [u8]) {
+  spec whole = splitting.split(input, none)
+  claim if whole.fault is some(kind) {
+    fails Fault { kind: found, segment: number }
+      and found == kind
+      and number == whole.pieces.size + 1
+  } else if whole.pieces.is_empty() {
+    fails EmptyInput
+  } else {
+    succeeds
+  }
+
   if Segments(input).count() == 0 { fail EmptyInput {} }
 }
 
 fn split_header(rest: [u8], number: Size) -> Segment {
+  proved require rest.starts_with("ISA")
+  claim if splitting.header(rest) returns piece {
+    succeeds and result.piece() == piece and result.number == number
+  }
+
+  claim if splitting.header(rest) fails kind {
+    fails fault and fault == Fault { kind, segment: number }
+  }
+
   // An accepted header's delimiters are its bytes 4, 105 and 106, and they have passed P1's check.
   claim if succeeds {
     result.delimiters
@@ -81,20 +141,38 @@ fn split_header(rest: [u8], number: Size) -> Segment {
 
 // The widths of the first 15 elements leave room for just the 16th, the component separator.
 fn has_header_layout(bytes: [u8], delimiters: Delimiters) -> Bool {
+  proved require bytes.size == 105 and bytes.find_or_end(delimiters.element) == 3
+  claim result == splitting.is_laid_out(bytes, delimiters)
+
   parts = bytes.split(delimiters.element).list()
   if parts.size != header_widths.size + 2 { return false }
 
   for index, width in header_widths {
+    invariant every at in 1..=index { parts[at].size == splitting.widths[at] }
+    invariant every at in 1..=index { splitting.is_plain(parts[at], delimiters) }
+
     element = parts[index + 1]
     is_plain = element.all(byte => is_printable(byte) and not delimiters.has(byte))
     if element.size != width or not is_plain { return false }
   }
 
+  proof parts_fill_the_whole(bytes, delimiters.element)
   true
+}
+
+proof fn parts_fill_the_whole(bytes: [u8], separator: u8) {
+  claim bytes.parts(separator).sum(part => part.size + 1) == bytes.size + 1
 }
 
 fn split_ordinary(rest: [u8], number: Size, delimiters: Delimiters) -> Segment {
   proved require delimiters.are_allowed()
+  claim if splitting.ordinary(rest, delimiters) returns piece {
+    succeeds and result.piece() == piece and result.number == number
+  }
+
+  claim if splitting.ordinary(rest, delimiters) fails kind {
+    fails fault and fault == Fault { kind, segment: number }
+  }
 
   end = rest.find(delimiters.terminator) else fail Fault { kind: :truncated, segment: number }
   bytes = rest[..end]
