@@ -4,6 +4,10 @@ pub spec fn is_digits(text: [u8]) -> Bool {
   every byte in text { '0' <= byte <= '9' }
 }
 
+pub proof fn size_bounds_value(text: [u8]) {
+  claim if is_digits(text) { value_of_digits(text, 10) < 10.power(text.size) }
+}
+
 // The exact value of digits, which may have a point and 1 to 3 more after them, in thousandths.
 pub spec fn thousandths_in(text: [u8]) -> Int? {
   (whole, after_point) = text.cut('.')
