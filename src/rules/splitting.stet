@@ -12,6 +12,15 @@ pub spec fn Piece.element(self, position: Int) -> [u8] {
   @bytes.parts(@delimiters.element).get(position) else []
 }
 
+// Where the latest segment with this ID is, among those before `at`. It's 0 if there's none.
+pub spec fn latest(all: [Piece], at: Int, id: Id) -> Int {
+  require 0 <= at <= all.size
+  claim result == 0 or (0 < result < at and all[result].id == id)
+  claim every later in result + 1..at { all[later].id != id }
+
+  if at == 0 { 0 } else if all[at - 1].id == id { at - 1 } else { latest(all, at - 1, id) }
+}
+
 // The segments up to the first that can't be split, and what's wrong with that one.
 pub spec data Split { pieces: List<Piece>, fault: Kind? }
 
