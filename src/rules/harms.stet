@@ -1,0 +1,102 @@
+// What must never get through, put without the rules' own terms. These check that rules/nesting
+// says enough, since a mistake in it would otherwise be proved of the code too.
+import ../segments { Id }
+import ./forms { number }
+import ./nesting { fault_at, reconciles }
+import ./splitting { Piece, latest }
+
+// `end` is the first `closing` after an `opening` at `start`.
+spec fn encloses(all: [Piece], start: Int, opening: Id, end: Int, closing: Id) -> Bool {
+  0 <= start < end < all.size
+    and all[start].id == opening
+    and all[end].id == closing
+    and (every at in start..end { all[at].id != closing })
+}
+
+pub proof fn no_set_disagrees(all: [Piece], st: Int, se: Int) {
+  require reconciles(all), encloses(all, st, :st, se, :se)
+  claim number(all[se], 1) == se - st + 1 and all[se].element(2) == all[st].element(2)
+
+  opens_only_once(all, st, :st, se, :se, se)
+  prove latest(all, se, :st) == st and fault_at(all, se) is none
+}
+
+pub proof fn no_group_disagrees(all: [Piece], gs: Int, ge: Int) {
+  require reconciles(all), encloses(all, gs, :gs, ge, :ge)
+  claim number(all[ge], 1) == all[gs..ge].count(piece => piece.id is :st)
+  claim number(all[ge], 2) == number(all[gs], 6)
+
+  opens_only_once(all, gs, :gs, ge, :ge, ge)
+  prove latest(all, ge, :gs) == gs and fault_at(all, ge) is none
+}
+
+pub proof fn no_interchange_disagrees(all: [Piece], isa: Int, iea: Int) {
+  require reconciles(all), encloses(all, isa, :isa, iea, :iea)
+  claim number(all[iea], 1) == all[isa..iea].count(piece => piece.id is :gs)
+  claim number(all[iea], 2) == number(all[isa], 13)
+
+  opens_only_once(all, isa, :isa, iea, :iea, iea)
+  prove latest(all, iea, :isa) == isa and fault_at(all, iea) is none
+}
+
+// P5, for an input that has been split.
+pub proof fn no_segment_can_be_lost(all: [Piece], lost: Int) {
+  require reconciles(all), 0 <= lost < all.size
+  claim not reconciles(all.without(lost))
+
+  shorter = all.without(lost)
+  prove fault_at(all, lost) is none
+  if is_content(all[lost].id) {
+    miscounts_after(all, lost, lost + 1)
+  } else if lost < shorter.size {
+    prove fault_at(all, lost + 1) is none
+    prove fault_at(shorter, lost) == :bad_order
+  }
+}
+
+spec fn is_content(id: Id) -> Bool { id is :bgn | :bli | :rdr | :other }
+
+// How many envelopes are open after a segment.
+spec fn open_after(id: Id) -> Int {
+  match id {
+    :iea => 0
+    :isa | :ge => 1
+    :gs | :se => 2
+    else => 3
+  }
+}
+
+// Up to `at`, an envelope stays open and no other of its kind begins.
+proof fn opens_only_once(all: [Piece], start: Int, opening: Id, end: Int, closing: Id, at: Int) {
+  require reconciles(all), encloses(all, start, opening, end, closing), start < at <= end
+  require (opening, closing) is (:st, :se) | (:gs, :ge) | (:isa, :iea)
+  decreases at
+  claim latest(all, at, opening) == start and open_after(all[at - 1].id) >= open_after(opening)
+
+  if at > start + 1 {
+    opens_only_once(all, start, opening, end, closing, at - 1)
+    prove fault_at(all, at - 1) is none
+  }
+}
+
+// Walks from a lost segment to its set's SE, which then counts one too many.
+proof fn miscounts_after(all: [Piece], lost: Int, at: Int) {
+  require reconciles(all), 0 < lost < at <= all.size
+  require every between in lost..at { is_content(all[between].id) }
+  decreases all.size - at
+  claim not reconciles(all.without(lost))
+
+  prove at < all.size and fault_at(all, at) is none
+
+  if all[at].id is :se {
+    finds_the_same_st(all, lost, at)
+    prove fault_at(all.without(lost), at - 1) is not none
+  } else {
+    miscounts_after(all, lost, at + 1)
+  }
+}
+
+proof fn finds_the_same_st(all: [Piece], lost: Int, at: Int) {
+  require 0 < lost < at <= all.size, every between in lost..at { is_content(all[between].id) }
+  claim latest(all.without(lost), at - 1, :st) == latest(all, at, :st)
+}
