@@ -4,6 +4,9 @@ import ./elements
 import ./faults { Fault }
 import ./items { Code, Item, Notice }
 import ./quantities { Thousandths }
+import ./rules/forms
+import ./rules/numerals
+import ./rules/returns
 import ./segments { Segment, Segments }
 
 const default_unit = Code("EA")
@@ -13,6 +16,11 @@ type ItemLine { segment: Int, qualifier: Code, product: Str, quantity: Thousandt
 
 // What an RDR says.
 type Handling { disposition: Code? = none, reason: Str? = none }
+
+// An empty element stands for one that isn't given.
+spec fn Handling.says(self, disposition: [u8], reason: [u8]) -> Bool {
+  (@disposition?.bytes() else []) == disposition and (@reason else "") == reason and @reason != ""
+}
 
 // Returns the items in input order. The input must have passed the first two passes.
 pub fn read(input: [u8]) -> List<Item> {
@@ -90,6 +98,19 @@ fn complete_item(
     result.reason == if own.reason is none { defaults.reason } else { own.reason }
   }
 
+  claim if fails fault {
+    fault == Fault { kind: :no_disposition, segment: line.segment }
+  }
+
+  // The rest is its own BLI's and its own set's.
+  claim if succeeds {
+    result.notice == notice
+      and result.qualifier == line.qualifier
+      and result.product == line.product
+      and result.quantity == line.quantity
+      and result.unit == line.unit
+  }
+
   disposition = own.disposition
     else defaults.disposition
     else fail Fault { kind: :no_disposition, segment: line.segment }
@@ -106,6 +127,8 @@ fn complete_item(
 }
 
 fn read_sender(isa: Segment) -> Str {
+  claim result == isa.piece().element(6).trim_end_chars(" ")
+
   padded = isa.element(6).utf8() else panic("the first pass found the header's elements printable")
   padded.trim_end_chars(" ")
 }
@@ -113,10 +136,40 @@ fn read_sender(isa: Segment) -> Str {
 // This and the next two read their elements by position, so that the first fault is the one
 // reported.
 fn read_beginning(bgn: Segment) -> (Code, Str, time.Date) {
+  spec piece = bgn.piece()
+  proved require bgn.id is :bgn
+  claim if returns.element_fault(piece) is some(kind) {
+    fails fault and fault == bgn.fault(kind)
+  } else {
+    succeeds
+  }
+
+  claim if succeeds {
+    result.0.bytes() == piece.element(1)
+      and result.1 == piece.element(2)
+      and items.date_number(result.2) == forms.number(piece, 3)
+  }
+
   (elements.code(bgn, 1), elements.text(bgn, 2, 1, 30), elements.date(bgn, 3))
 }
 
 fn read_item_line(bli: Segment) -> ItemLine {
+  spec piece = bli.piece()
+  proved require bli.id is :bli
+  claim if returns.element_fault(piece) is some(kind) {
+    fails fault and fault == bli.fault(kind)
+  } else {
+    succeeds
+  }
+
+  claim if succeeds {
+    result.segment == bli.number
+      and result.qualifier.bytes() == piece.element(1)
+      and result.product == piece.element(2)
+      and numerals.thousandths_in(piece.element(3)) == result.quantity
+      and result.unit.bytes() == if piece.element(4).is_empty() { "EA" } else { piece.element(4) }
+  }
+
   ItemLine {
     segment: bli.number,
     qualifier: elements.code(bli, 1),
@@ -127,6 +180,16 @@ fn read_item_line(bli: Segment) -> ItemLine {
 }
 
 fn read_handling(rdr: Segment) -> Handling {
+  spec piece = rdr.piece()
+  proved require rdr.id is :rdr
+  claim if returns.element_fault(piece) is some(kind) {
+    fails fault and fault == rdr.fault(kind)
+  } else {
+    succeeds
+  }
+
+  claim if succeeds { result.says(piece.element(1), piece.element(2)) }
+
   Handling {
     disposition: elements.optional_code(rdr, 1),
     reason: elements.optional_text(rdr, 2, 2, 3),

@@ -82,9 +82,7 @@ pub fn date(segment: Segment, position: Int) -> time.Date {
   claim if forms.required(segment.piece(), position, :date) is some(kind) {
     fails fault and fault == segment.fault(kind)
   } else {
-    succeeds
-      and result.year * 10_000 + result.month * 100 + result.day
-        == forms.number(segment.piece(), position)
+    succeeds and items.date_number(result) == forms.number(segment.piece(), position)
   }
 
   digits = number(segment, position, 8, 8)

@@ -1,6 +1,7 @@
 // What a valid input holds.
 import time
 import ./quantities { Thousandths }
+import ./rules/returns { Entry }
 
 // Two ASCII characters, such as EA. Codes compare in byte order.
 pub data Code { first: u8, second: u8 }
@@ -17,6 +18,8 @@ pub fn Code.new(text: Str) -> Code {
   Code { first: text[0], second: text[1] }
 }
 
+pub spec fn Code.bytes(self) -> [u8] { [@first, @second] }
+
 // What all the items of one transaction set have in common.
 pub data Notice { sender: Text, reference: Text, purpose: Code, date: time.Date }
 
@@ -31,3 +34,22 @@ pub data Item {
   disposition: Code,
   reason: Str?,
 }
+
+// What claims compare with the spec.
+pub spec fn Item.entry(self) -> Entry {
+  Entry {
+    sender: @notice.sender,
+    reference: @notice.reference,
+    purpose: @notice.purpose.bytes(),
+    date: date_number(@notice.date),
+    qualifier: @qualifier.bytes(),
+    product: @product,
+    quantity: @quantity,
+    unit: @unit.bytes(),
+    disposition: @disposition.bytes(),
+    reason: @reason else "",
+  }
+}
+
+// YYYYMMDD.
+pub spec fn date_number(date: time.Date) -> Int { date.year * 10_000 + date.month * 100 + date.day }
