@@ -1,12 +1,16 @@
 // The third pass, which reads the items of each transaction set (R11 to R15).
+part proofs/contents
+
 import time
 import ./elements
 import ./faults { Fault }
 import ./items { Code, Item, Notice }
 import ./quantities { Thousandths }
 import ./rules/forms
+import ./rules/nesting
 import ./rules/numerals
-import ./rules/returns
+import ./rules/returns { rdr_element }
+import ./rules/splitting { Piece, Split, latest }
 import ./segments { Segment, Segments }
 
 const default_unit = Code("EA")
@@ -24,8 +28,23 @@ spec fn Handling.says(self, disposition: [u8], reason: [u8]) -> Bool {
 
 // Returns the items in input order. The input must have passed the first two passes.
 pub fn read(input: [u8]) -> List<Item> {
+  spec whole = splitting.split(input, none)
+  spec all = whole.pieces
+  proved require whole.fault is none and nesting.reconciles(all)
+  claim succeeds == returns.is_sound_before(all, all.size)
+  claim if succeeds {
+    result.map(item => item.entry()) == returns.entries(all, all.size)
+  }
+
+  claim if fails fault { returns.is_first_fault(fault, all) }
+
+  proof reconciled_is_in_order(whole)
   var rest = Segments(input), sender = "", found = List<Item>()
   while rest.next() is some(segment) {
+    invariant rest.whole == whole and rest.last_id() is :isa | :gs | :se | :ge | :iea
+    invariant returns.is_sound_before(all, rest.last_number) and lists(found, all, rest.last_number)
+    invariant if rest.last_number > 0 { sender == returns.sender(all, rest.last_number) }
+
     if segment.id is :isa { sender = read_sender(segment) }
     if segment.id is :st { read_set(sender, edit rest, edit found) }
   }
@@ -35,6 +54,20 @@ pub fn read(input: [u8]) -> List<Item> {
 
 // Reads from just after an ST up to its SE, and adds the set's items to `found`.
 fn read_set(sender: Str, edit rest: Segments, edit found: List<Item>) {
+  spec all = (old rest).whole.pieces
+  spec start = (old rest).last_number
+  proved require is_in_order(rest.whole) and rest.last_id() is :st
+  proved require returns.is_sound_before(all, start) and lists(found, all, start)
+  proved require sender == returns.sender(all, start)
+  claim rest.whole == old rest.whole
+  claim if fails fault { returns.is_found_at(fault, all, rest.last_number - 1) }
+  claim if succeeds {
+    rest.last_id() is :se
+      and returns.is_sound_before(all, rest.last_number)
+      and lists(found, all, rest.last_number)
+      and latest(all, rest.last_number, :isa) == latest(all, start, :isa)
+  }
+
   first = next_in_set(edit rest)
   if first.id is not :bgn { fail first.fault(:missing_segment) }
   (purpose, reference, date) = read_beginning(first)
@@ -43,6 +76,14 @@ fn read_set(sender: Str, edit rest: Segments, edit found: List<Item>) {
   (defaults, first_boundary) = read_to_boundary(edit rest)
   var boundary = first_boundary
   while boundary.id is :bli {
+    spec at = boundary.number - 1
+
+    invariant rest.whole == old rest.whole and is_reached(boundary, rest)
+    invariant boundary.id is :bli | :se and start < at and lists(found, all, at)
+    invariant latest(all, at, :isa) == latest(all, start, :isa)
+    invariant latest(all, at, :st) == start - 1 and latest(all, at, :bgn) == start
+    invariant not returns.ends_item_without_disposition(all, at)
+
     line = read_item_line(boundary)
     (own, next_boundary) = read_to_boundary(edit rest)
     found.push(complete_item(notice, line, own, defaults))
@@ -53,8 +94,35 @@ fn read_set(sender: Str, edit rest: Segments, edit found: List<Item>) {
 // Reads up to the next BLI or SE. Returns what the RDR on the way said, and that BLI or SE. It
 // isn't checked yet, because a fault of the item that it ends comes first (R14).
 fn read_to_boundary(edit rest: Segments) -> (Handling, Segment) {
+  spec all = (old rest).whole.pieces
+  spec start = (old rest).last_number
+  spec disposition = rdr_element(all, start, 1)
+  spec reason = rdr_element(all, start, 2)
+  proved require is_in_order(rest.whole) and rest.last_id() is :bgn | :bli
+  proved require returns.is_sound_before(all, start) and not returns.has_rdr(all, start)
+  claim rest.whole == old rest.whole
+  claim if fails fault { returns.is_found_at(fault, all, rest.last_number - 1) }
+  claim if succeeds {
+    (said, boundary) = result
+    said.says(disposition, reason)
+      and boundary.id is :bli | :se
+      and is_reached(boundary, rest)
+      and begins_nothing(all, start, boundary.number - 1)
+  }
+
   var handling: Handling? = none
   loop {
+    spec at = rest.last_number
+
+    invariant rest.whole == old rest.whole and rest.last_id() is :bgn | :bli | :rdr | :other
+    invariant returns.is_sound_before(all, at) and begins_nothing(all, start, at)
+    invariant returns.has_rdr(all, at) == (handling is not none)
+    invariant if handling is some(said) {
+      said.says(disposition, reason)
+    } else {
+      rdr_element(all, at, 1) == disposition and rdr_element(all, at, 2) == reason
+    }
+
     segment = next_in_set(edit rest)
 
     // A repeated segment has its elements checked before it's called a duplicate (R1).

@@ -23,7 +23,7 @@ pub fn check(input: [u8]) {
   var rest = Segments(input), interchanges = Set<InterchangeKey>()
   while rest.next() is some(segment) {
     invariant rest.whole == whole and nesting.is_sound_before(whole.pieces, rest.last_number)
-    invariant last_id(rest) is :iea
+    invariant rest.last_id() is :iea
     invariant interchanges.keys() == nesting.interchange_keys(whole.pieces, rest.last_number)
 
     if segment.id is not :isa { fail segment.fault(:bad_order) }
@@ -40,7 +40,7 @@ fn check_interchange(isa: Segment, edit rest: Segments, edit seen: Set<Interchan
     and seen.keys() == nesting.interchange_keys(all, isa.number - 1)
   claim rest.whole == old rest.whole
   claim if fails fault { nesting.is_first_fault(fault, all) }
-  claim if succeeds { is_within(isa, rest) and last_id(rest) is :iea }
+  claim if succeeds { is_within(isa, rest) and rest.last_id() is :iea }
   claim if succeeds {
     seen.keys() == nesting.interchange_keys(all, rest.last_number)
   } by {
@@ -54,7 +54,7 @@ fn check_interchange(isa: Segment, edit rest: Segments, edit seen: Set<Interchan
   var groups = Set<Int>()
   loop {
     invariant rest.whole == old rest.whole and is_within(isa, rest)
-    invariant last_id(rest) == if groups.is_empty() { :isa } else { :ge }
+    invariant rest.last_id() == if groups.is_empty() { :isa } else { :ge }
     invariant groups.keys() == nesting.group_controls(all, rest.last_number)
 
     segment = next_inside(edit rest)
@@ -75,7 +75,7 @@ fn check_group(gs: Segment, edit rest: Segments, edit seen: Set<Int>) {
     and seen.keys() == nesting.group_controls(all, gs.number - 1)
   claim rest.whole == old rest.whole
   claim if fails fault { nesting.is_first_fault(fault, all) }
-  claim if succeeds { is_within(gs, rest) and last_id(rest) is :ge }
+  claim if succeeds { is_within(gs, rest) and rest.last_id() is :ge }
   claim if succeeds { seen.keys() == nesting.group_controls(all, rest.last_number) } by {
     joins_its_peers(gs, rest)
   }
@@ -88,7 +88,7 @@ fn check_group(gs: Segment, edit rest: Segments, edit seen: Set<Int>) {
   var sets = Set<Str>()
   loop {
     invariant rest.whole == old rest.whole and is_within(gs, rest)
-    invariant last_id(rest) == if sets.is_empty() { :gs } else { :se }
+    invariant rest.last_id() == if sets.is_empty() { :gs } else { :se }
     invariant sets.keys() == nesting.set_controls(all, rest.last_number)
 
     segment = next_inside(edit rest)
@@ -110,7 +110,7 @@ fn check_set(st: Segment, edit rest: Segments, edit seen: Set<Str>) {
     and seen.keys() == nesting.set_controls(all, st.number - 1)
   claim rest.whole == old rest.whole
   claim if fails fault { nesting.is_first_fault(fault, all) }
-  claim if succeeds { is_within(st, rest) and last_id(rest) is :se }
+  claim if succeeds { is_within(st, rest) and rest.last_id() is :se }
   claim if succeeds { seen.keys() == nesting.set_controls(all, rest.last_number) } by {
     joins_its_peers(st, rest)
   }
@@ -121,7 +121,7 @@ fn check_set(st: Segment, edit rest: Segments, edit seen: Set<Str>) {
 
   loop {
     invariant rest.whole == old rest.whole and is_within(st, rest)
-    invariant last_id(rest) is :st | :bgn | :bli | :rdr | :other
+    invariant rest.last_id() is :st | :bgn | :bli | :rdr | :other
 
     segment = next_inside(edit rest)
     match segment.id {

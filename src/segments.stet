@@ -1,6 +1,7 @@
 // The first pass, which splits the input into segments (R2 to R5).
 import ./delimiters { Delimiters }
 import ./faults { EmptyInput, Fault, Kind }
+import ./rules/nesting
 import ./rules/splitting { Piece, Split }
 
 const header_size = 106
@@ -58,6 +59,8 @@ pub fn Segments.new(input: [u8]) -> Segments {
 
   Segments { rest: input, whole: proof_only(splitting.split(input, none)) }
 }
+
+pub spec fn Segments.last_id(self) -> Id { nesting.id_before(@whole.pieces, @last_number) }
 
 pub Segments is Iterator {
   fn next(edit self) -> Segment? fails Fault {

@@ -30,8 +30,6 @@ spec fn depth(id: Id) -> Int {
   }
 }
 
-spec fn last_id(rest: Segments) -> Id { nesting.id_before(rest.whole.pieces, rest.last_number) }
-
 // An envelope adds its own opening segment to its peers, and no other.
 proof fn joins_its_peers(opening: Segment, rest: Segments) {
   spec all = rest.whole.pieces

@@ -34,9 +34,9 @@ pub spec fn entries(all: [Piece], end: Int) -> [Entry] {
 pub spec fn entry_at(all: [Piece], at: Int) -> Entry {
   require 0 <= at < all.size
 
-  (isa, bgn, bli) = (all[latest(all, at, :isa)], all[latest(all, at, :bgn)], all[at])
+  (bgn, bli) = (all[latest(all, at, :bgn)], all[at])
   Entry {
-    sender: isa.element(6).trim_end_chars(" "),
+    sender: sender(all, at),
     reference: bgn.element(2),
     purpose: bgn.element(1),
     date: forms.number(bgn, 3),
@@ -47,6 +47,12 @@ pub spec fn entry_at(all: [Piece], at: Int) -> Entry {
     disposition: own_or_default(all, at, 1),
     reason: own_or_default(all, at, 2),
   }
+}
+
+pub spec fn sender(all: [Piece], at: Int) -> [u8] {
+  require 0 <= at <= all.size, not all.is_empty()
+
+  all[latest(all, at, :isa)].element(6).trim_end_chars(" ")
 }
 
 // R14. An element of the RDR of the item at `at`, or else of its set's.
@@ -104,6 +110,13 @@ pub spec fn owner(all: [Piece], at: Int) -> Int {
   max(latest(all, at, :st), latest(all, at, :bli))
 }
 
+// The owner of the segment at `at` has had an RDR already.
+pub spec fn has_rdr(all: [Piece], at: Int) -> Bool {
+  require 0 <= at <= all.size
+
+  latest(all, at, :rdr) > owner(all, at)
+}
+
 // R1 gives the order within a segment.
 pub spec fn segment_fault(all: [Piece], at: Int) -> Kind? {
   require 0 <= at < all.size
@@ -113,7 +126,7 @@ pub spec fn segment_fault(all: [Piece], at: Int) -> Kind? {
   if is_first and id is not :bgn { return :missing_segment }
   if element_fault(all[at]) is some(kind) { return kind }
   if id is :bgn and not is_first { return :duplicate }
-  if id is :rdr and latest(all, at, :rdr) > owner(all, at) { return :duplicate }
+  if id is :rdr and has_rdr(all, at) { return :duplicate }
   none
 }
 

@@ -1,0 +1,37 @@
+// How far the third pass has got, in the words of rules/returns.
+part of contents
+
+// All that this pass needs to know from the first two.
+spec fn is_in_order(whole: Split) -> Bool {
+  all = whole.pieces
+  whole.fault is none
+    and nesting.id_before(all, all.size) is :iea
+    and (every at in 0..all.size { nesting.may_follow(nesting.id_before(all, at), all[at].id) })
+}
+
+proof fn reconciled_is_in_order(whole: Split) {
+  require whole.fault is none, nesting.reconciles(whole.pieces)
+  claim is_in_order(whole)
+}
+
+// `segment` has just been read, and nothing before it is wrong.
+spec fn is_reached(segment: Segment, rest: Segments) -> Bool {
+  segment.is_in(rest.whole.pieces)
+    and segment.number == rest.last_number
+    and returns.is_sound_before(rest.whole.pieces, segment.number - 1)
+}
+
+// `found` is the items whose BLIs are before `end`.
+spec fn lists(found: [Item], all: [Piece], end: Int) -> Bool {
+  0 <= end <= all.size and found.map(item => item.entry()) == returns.entries(all, end)
+}
+
+// The segments in `start..end` begin no item, set or interchange.
+spec fn begins_nothing(all: [Piece], start: Int, end: Int) -> Bool {
+  0 <= start <= end <= all.size
+    and returns.entries(all, end) == returns.entries(all, start)
+    and latest(all, end, :isa) == latest(all, start, :isa)
+    and latest(all, end, :st) == latest(all, start, :st)
+    and latest(all, end, :bgn) == latest(all, start, :bgn)
+    and latest(all, end, :bli) == latest(all, start, :bli)
+}
