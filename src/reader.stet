@@ -1,12 +1,19 @@
 // Checks a whole input, and returns its items.
 import ./contents
 import ./envelopes
+import ./faults { EmptyInput, Fault }
 import ./items { Item }
+import ./rules/inputs
 import ./segments
 
 // Each pass covers the whole input before the next begins, so the failure is the first fault of the
 // earliest pass that has one (R1).
 pub fn read(input: [u8]) -> List<Item> {
+  // It accepts every valid input and no other, and returns just that input's items, in order.
+  claim succeeds == inputs.is_valid(input)
+  claim if succeeds { result.map(item => item.entry()) == inputs.entries(input) }
+  claim (fails EmptyInput) == inputs.is_empty(input)
+  claim if fails Fault(fault) { inputs.is_first_fault(fault, input) }
   claim if succeeds {
     segments.check(input) returned _ and envelopes.check(input) returned _
   }

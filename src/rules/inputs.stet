@@ -1,0 +1,34 @@
+// What the spec makes of a whole input, by putting its three passes together (R1).
+import ../faults { Fault }
+import ./nesting
+import ./returns { Entry }
+import ./splitting
+
+pub spec fn is_valid(input: [u8]) -> Bool {
+  whole = splitting.split(input, none)
+  all = whole.pieces
+  not is_empty(input)
+    and whole.fault is none
+    and nesting.reconciles(all)
+    and returns.is_sound_before(all, all.size)
+}
+
+// R2.
+pub spec fn is_empty(input: [u8]) -> Bool {
+  every byte in input { byte is ' ' | '\r' | '\n' }
+}
+
+// The items of a valid input.
+pub spec fn entries(input: [u8]) -> [Entry] {
+  all = splitting.split(input, none).pieces
+  returns.entries(all, all.size)
+}
+
+// It's the first fault of the earliest pass that has one.
+pub spec fn is_first_fault(fault: Fault, input: [u8]) -> Bool {
+  whole = splitting.split(input, none)
+  all = whole.pieces
+  if whole.fault is some(kind) { return fault.kind == kind and fault.segment == all.size + 1 }
+  if not nesting.reconciles(all) { return nesting.is_first_fault(fault, all) }
+  returns.is_first_fault(fault, all)
+}
