@@ -4,7 +4,7 @@ import ./quantities { Thousandths }
 import ./rules/returns { Entry }
 
 // Two ASCII characters, such as EA. Codes compare in byte order.
-pub data Code { first: u8, second: u8 }
+pub data Code { first: Ascii, second: Ascii }
 
 pub Code is Ordered
 
@@ -13,7 +13,7 @@ pub Code is Shown {
 }
 
 pub fn Code.new(text: Str) -> Code {
-  require text.size == 2
+  require text.size == 2 and text[0] < 128 and text[1] < 128
 
   Code { first: text[0], second: text[1] }
 }

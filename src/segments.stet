@@ -1,4 +1,6 @@
 // The first pass, which splits the input into segments (R2 to R5).
+part proofs/segments
+
 import ./delimiters { Delimiters }
 import ./faults { EmptyInput, Fault, Kind }
 import ./rules/nesting
@@ -20,6 +22,14 @@ pub type Segment {
 }
   // No pass ever sees a segment whose delimiters could be taken for data (P1).
   claim @delimiters.are_allowed()
+  // A delimiter may be any byte, but the only one that an element can hold is the component
+  // separator.
+  claim every part in @bytes.parts(@delimiters.element) { is_data(part, @delimiters) }
+  claim if @id is :isa { splitting.is_laid_out(@bytes, @delimiters) }
+
+pub spec fn is_data(element: [u8], delimiters: Delimiters) -> Bool {
+  every byte in element { 32 <= byte <= 126 or byte == delimiters.component }
+}
 
 pub spec fn Segment.piece(self) -> Piece {
   Piece { id: @id, delimiters: @delimiters, bytes: @bytes }
@@ -33,6 +43,7 @@ pub spec fn Segment.is_in(self, all: [Piece]) -> Bool {
 // Returns the element at a position, counting from 1. One that's absent is empty.
 pub fn Segment.element(self, position: Int) -> [u8] {
   claim result == @piece().element(position)
+  claim is_data(result, @delimiters)
 
   @bytes.split(@delimiters.element).get(position) else []
 }
@@ -139,6 +150,7 @@ fn split_header(rest: [u8], number: Size) -> Segment {
     fail Fault { kind: :bad_header, segment: number }
   }
 
+  proof last_part_ends_the_whole(bytes, delimiters.element)
   Segment { number, id: :isa, delimiters, bytes }
 }
 
@@ -163,10 +175,6 @@ fn has_header_layout(bytes: [u8], delimiters: Delimiters) -> Bool {
   true
 }
 
-proof fn parts_fill_the_whole(bytes: [u8], separator: u8) {
-  claim bytes.parts(separator).sum(part => part.size + 1) == bytes.size + 1
-}
-
 fn split_ordinary(rest: [u8], number: Size, delimiters: Delimiters) -> Segment {
   proved require delimiters.are_allowed()
   claim if splitting.ordinary(rest, delimiters) returns piece {
@@ -184,6 +192,7 @@ fn split_ordinary(rest: [u8], number: Size, delimiters: Delimiters) -> Segment {
     fail Fault { kind: :bad_segment, segment: number }
   }
 
+  proof parts_hold_the_other_bytes(bytes, delimiters.element)
   Segment { number, id: identify(id), delimiters, bytes }
 }
 
