@@ -1,9 +1,12 @@
 // The lines of the output. No field can hold a tab or an LF, since data is bytes 32 to 126.
 import ./items { Item }
 import ./quantities
+import ./rules/output
 import ./totals { Row }
 
 pub fn of_item(item: Item) -> Text {
+  claim result == output.item_line(item.entry())
+
   notice = item.notice
   quantity = quantities.format(item.quantity)
   var line = "{notice.sender}\t{notice.reference}\t{notice.purpose}\t{notice.date}\t"

@@ -10,6 +10,8 @@ import ./faults { EmptyInput, Fault }
 import ./items { Item }
 import ./lines
 import ./reader
+import ./rules/inputs
+import ./rules/output
 import ./totals
 
 const max_input_bytes = 67_108_864
@@ -61,6 +63,10 @@ fn read_input(file: Path?) -> List<u8> {
 }
 
 fn print_items(items: [Item]) {
+  claim if succeeds {
+    io.printed() == output.listing(items.map(item => item.entry()))
+  }
+
   io.with_stdout(add => for item in items { add(lines.of_item(item)) })
 }
 
@@ -72,6 +78,14 @@ fn run() {
   // Nothing is printed until the whole input has passed.
   claim before io.with_stdout(_) { reader.read returned _ }
   claim never uses Stdout except [io.with_stdout]
+
+  // What's printed is just what the spec gives for the bytes that were read.
+  claim if succeeds {
+    last read_options returned options
+      and last read_input returned input
+      and inputs.is_valid(input)
+      and (options.wants_totals or io.printed() == output.listing(inputs.entries(input)))
+  }
 
   options = read_options()
   input = read_input(options.file)
