@@ -16,6 +16,8 @@ pub fn of_item(item: Item) -> Text {
 }
 
 pub fn of_row(row: Row) -> Text {
+  claim result == output.row_line(row)
+
   category = row.category
   sum = quantities.format(row.total.sum)
   "{category.purpose}\t{category.disposition}\t{category.unit}\t{row.total.count}\t{sum}\n"

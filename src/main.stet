@@ -70,8 +70,10 @@ fn print_items(items: [Item]) {
   io.with_stdout(add => for item in items { add(lines.of_item(item)) })
 }
 
-fn print_totals(items: [Item]) {
-  io.with_stdout(add => for row in totals.rows(items) { add(lines.of_row(row)) })
+fn print_totals(rows: [totals.Row]) {
+  claim if succeeds { io.printed() == output.summary(rows) }
+
+  io.with_stdout(add => for row in rows { add(lines.of_row(row)) })
 }
 
 fn run() {
@@ -84,13 +86,27 @@ fn run() {
     last read_options returned options
       and last read_input returned input
       and inputs.is_valid(input)
-      and (options.wants_totals or io.printed() == output.listing(inputs.entries(input)))
+      and if options.wants_totals {
+        last totals.rows returned rows
+          and output.are_totals(rows, inputs.entries(input))
+          and io.printed() == output.summary(rows)
+      } else {
+        io.printed() == output.listing(inputs.entries(input))
+      }
   }
+
+  // An input is only refused for the spec's reason, and a refusal prints nothing.
+  claim if fails Fault(fault) {
+    last read_input returned input and inputs.is_first_fault(fault, input)
+  }
+
+  claim if fails EmptyInput(_) { last read_input returned input and inputs.is_empty(input) }
+  claim if fails and not (fails io.Error) { io.with_stdout never called }
 
   options = read_options()
   input = read_input(options.file)
   items = reader.read(input)
-  if options.wants_totals { print_totals(items) } else { print_items(items) }
+  if options.wants_totals { print_totals(totals.rows(items)) } else { print_items(items) }
 }
 
 fn report(exit_code: u8, message: Str) -> u8 {

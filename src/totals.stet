@@ -1,5 +1,8 @@
 // Adds up the items by purpose, disposition and unit.
+part proofs/totals
+
 import ./items { Code, Item }
+import ./rules/output
 
 // Rows are sorted by these fields, in this order.
 pub data Category { purpose: Code, disposition: Code, unit: Code }
@@ -42,6 +45,18 @@ pub fn rows(items: [Item]) -> List<Row> {
   }
 
   claim every row in result { is_total_of(row.total, row.category, items) }
+  claim output.are_totals(result, items.map(item => item.entry())) by {
+    prove every row in result { output.is_total(row, items.map(item => item.entry())) } by {
+      totals_the_entries(row, items)
+    }
+
+    prove every i in 0..result.size {
+      every j in 0..i { output.sort_key(result[j]).less(output.sort_key(result[i])) }
+    } by {
+      sorts_as_bytes(result[j], result[i])
+    }
+  }
+
   claim never panics
 
   var sorted = by_category(items).map((category, total) => Row { category, total })

@@ -1,4 +1,5 @@
 // What the spec says is printed.
+import ../totals { Row }
 import ./numerals
 import ./returns { Entry }
 
@@ -17,6 +18,52 @@ pub spec fn item_line(entry: Entry) -> [u8] {
     entry.unit,
     entry.disposition,
     entry.reason,
+  ])
+}
+
+// P3, from the input's own text: each row has the count and the sum of just its entries, every
+// entry has a row, and the rows are in strict byte order, so that none has two.
+pub spec fn are_totals(rows: [Row], entries: [Entry]) -> Bool {
+  (every row in rows { is_total(row, entries) })
+    and (every entry in entries {
+      any row in rows { belongs(entry, row) }
+    })
+    and (every later in 0..rows.size {
+      every earlier in 0..later { sort_key(rows[earlier]).less(sort_key(rows[later])) }
+    })
+}
+
+pub spec fn is_total(row: Row, entries: [Entry]) -> Bool {
+  row.total.count > 0
+    and row.total.count == entries.count(entry => belongs(entry, row))
+    and row.total.sum == entries.sum(entry => if belongs(entry, row) { entry.quantity } else { 0 })
+}
+
+pub spec fn belongs(entry: Entry, row: Row) -> Bool {
+  (entry.purpose, entry.disposition, entry.unit) == codes(row)
+}
+
+spec fn codes(row: Row) -> ([u8], [u8], [u8]) {
+  (row.category.purpose.bytes(), row.category.disposition.bytes(), row.category.unit.bytes())
+}
+
+// Every code has two bytes, so joining them keeps their order.
+pub spec fn sort_key(row: Row) -> [u8] {
+  (purpose, disposition, unit) = codes(row)
+  purpose + disposition + unit
+}
+
+pub spec fn summary(rows: [Row]) -> [u8] { rows.flat_map(row => row_line(row)) }
+
+pub spec fn row_line(row: Row) -> [u8] {
+  opaque
+  (purpose, disposition, unit) = codes(row)
+  line([
+    purpose,
+    disposition,
+    unit,
+    signed_decimal(row.total.count),
+    numerals.written(row.total.sum),
   ])
 }
 
