@@ -44,6 +44,7 @@ pub fn read(input: [u8]) -> List<Item> {
     invariant rest.whole == whole and rest.last_id() is :isa | :gs | :se | :ge | :iea
     invariant returns.is_sound_before(all, rest.last_number) and lists(found, all, rest.last_number)
     invariant if rest.last_number > 0 { sender == returns.sender(all, rest.last_number) }
+    decreases all.size - rest.last_number
 
     if segment.id is :isa { sender = read_sender(segment) }
     if segment.id is :st { read_set(sender, edit rest, edit found) }
@@ -63,6 +64,7 @@ fn read_set(sender: Str, edit rest: Segments, edit found: List<Item>) {
   claim if fails fault { returns.is_found_at(fault, all, rest.last_number - 1) }
   claim if succeeds {
     rest.last_id() is :se
+      and start < rest.last_number
       and returns.is_sound_before(all, rest.last_number)
       and lists(found, all, rest.last_number)
       and latest(all, rest.last_number, :isa) == latest(all, start, :isa)
@@ -83,6 +85,7 @@ fn read_set(sender: Str, edit rest: Segments, edit found: List<Item>) {
     invariant latest(all, at, :isa) == latest(all, start, :isa)
     invariant latest(all, at, :st) == start - 1 and latest(all, at, :bgn) == start
     invariant not returns.ends_item_without_disposition(all, at)
+    decreases all.size - rest.last_number
 
     line = read_item_line(boundary)
     (own, next_boundary) = read_to_boundary(edit rest)

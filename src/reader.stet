@@ -9,6 +9,12 @@ import ./segments
 // Each pass covers the whole input before the next begins, so the failure is the first fault of the
 // earliest pass that has one (R1).
 pub fn read(input: [u8]) -> List<Item> {
+  proved require input.size <= 67_108_864  // This limit comes from the spec.
+
+  // Whatever the bytes are, it ends in one of the ways below (P6).
+  claim never panics
+  claim terminates
+
   // It accepts every valid input and no other, and returns just that input's items, in order.
   claim succeeds == inputs.is_valid(input)
   claim if succeeds { result.map(item => item.entry()) == inputs.entries(input) }
