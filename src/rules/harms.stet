@@ -1,8 +1,9 @@
-// What must never get through, put without the rules' own terms. These check that rules/nesting
-// says enough, since a mistake in it would otherwise be proved of the code too.
+// What must never get through, put without the rules' own terms. These check that the rules
+// say enough, since a mistake in them would otherwise be proved of the code too.
 import ../segments { Id }
 import ./forms { number }
 import ./nesting { fault_at, reconciles }
+import ./returns
 import ./splitting { Piece, latest }
 
 // `end` is the first `closing` after an `opening` at `start`.
@@ -54,6 +55,52 @@ pub proof fn no_segment_can_be_lost(all: [Piece], lost: Int) {
   }
 }
 
+pub proof fn no_item_is_lost_or_repeated(all: [Piece], end: Int) {
+  require 0 <= end <= all.size
+  claim returns.entries(all, end).map(entry => entry.product)
+    == all[..end].filter(piece => piece.id is :bli).map(bli => bli.element(2))
+}
+
+// Staff are never given an item without being told how many there are and what to do with it.
+pub proof fn no_item_is_incomplete(all: [Piece], bli: Int) {
+  require reconciles(all), returns.is_sound_before(all, all.size)
+  require 0 <= bli < all.size, all[bli].id is :bli
+  claim returns.entry_at(all, bli).quantity > 0
+    and not returns.entry_at(all, bli).disposition.is_empty()
+
+  prove returns.fault_at(all, bli) is none
+
+  ends_with_a_disposition(all, bli, bli + 1)
+}
+
+// A disposition or a reason is always an RDR's, in the item's own set, and under no other item.
+pub proof fn no_item_takes_anothers_rdr(all: [Piece], bli: Int, position: Int) {
+  require reconciles(all), 0 <= bli < all.size, all[bli].id is :bli
+
+  spec code = returns.own_or_default(all, bli, position)
+  claim code.is_empty() or any rdr in 0..all.size {
+    all[rdr].element(position) == code and may_apply(all, rdr, bli)
+  }
+
+  st = latest(all, bli, :st)
+  is_in_a_set(all, bli)
+  finds_a_near_rdr(all, bli + 1, position)
+  finds_a_near_rdr(all, st + 1, position)
+}
+
+// The RDR follows either this BLI or the ST of its set, with no other BLI in between.
+spec fn may_apply(all: [Piece], rdr: Int, bli: Int) -> Bool {
+  require 0 <= rdr < all.size, 0 <= bli < all.size
+
+  all[rdr].id is :rdr and any start in 0..=min(rdr, bli) {
+    (start == bli or all[start].id is :st)
+      and (every at in start + 1..rdr { all[at].id is not :bli | :se })
+      and (every at in start..bli { all[at].id is not :se })
+  }
+}
+
+// The rest of this file is only steps toward those.
+
 spec fn is_content(id: Id) -> Bool { id is :bgn | :bli | :rdr | :other }
 
 // How many envelopes are open after a segment.
@@ -99,4 +146,41 @@ proof fn miscounts_after(all: [Piece], lost: Int, at: Int) {
 proof fn finds_the_same_st(all: [Piece], lost: Int, at: Int) {
   require 0 < lost < at <= all.size, every between in lost..at { is_content(all[between].id) }
   claim latest(all.without(lost), at - 1, :st) == latest(all, at, :st)
+}
+
+// Walks from a BLI to the segment that ends its item, where a missing disposition would be found.
+proof fn ends_with_a_disposition(all: [Piece], bli: Int, at: Int) {
+  require reconciles(all), returns.is_sound_before(all, all.size), 0 <= bli < at <= all.size
+  require all[bli].id is :bli, is_content(all[at - 1].id), returns.owner(all, at) == bli
+  decreases all.size - at
+  claim not returns.own_or_default(all, bli, 1).is_empty()
+
+  prove at < all.size and fault_at(all, at) is none and returns.fault_at(all, at) is none
+
+  if all[at].id is not :bli | :se { ends_with_a_disposition(all, bli, at + 1) }
+}
+
+proof fn is_in_a_set(all: [Piece], at: Int) {
+  require reconciles(all), 0 <= at < all.size, is_content(all[at].id)
+  decreases at
+
+  spec st = latest(all, at, :st)
+  claim all[st].id is :st and every between in st..=at { all[between].id is not :se }
+
+  prove fault_at(all, at) is none and at > 0
+  if all[at - 1].id is not :st { is_in_a_set(all, at - 1) }
+}
+
+proof fn finds_a_near_rdr(all: [Piece], start: Int, position: Int) {
+  require 0 <= start <= all.size
+  decreases all.size - start
+
+  spec code = returns.rdr_element(all, start, position)
+  claim code.is_empty() or any rdr in start..all.size {
+    all[rdr].id is :rdr
+      and all[rdr].element(position) == code
+      and (every at in start..rdr { all[at].id is not :bli | :se })
+  }
+
+  if start < all.size { finds_a_near_rdr(all, start + 1, position) }
 }
