@@ -53,6 +53,8 @@ fn path_of(operand: system.Setting) -> Path? {
 }
 
 fn read_input(file: Path?) -> List<u8> {
+  claim if succeeds { last io.Reader.read_all returned bytes and result == bytes }
+
   io.reader_or_stdin(file).read_all(max_input_bytes) catch e {
     fail match e.reason {
       :missing | :not_folder => Refusal.not_found
@@ -115,6 +117,19 @@ fn report(exit_code: u8, message: Str) -> u8 {
 }
 
 fn main() -> u8 {
+  claim run.calls.size == 1 and (result == 0) == (run returned _)
+  claim never uses Stdout except [run]
+
+  // A failure is reported once, and a fault with its own code and segment.
+  claim io.print_error.calls.size == if result == 0 { 0 } else { 1 }
+  claim before io.print_error(message) {
+    every run failed failure {
+      if failure is Fault(fault) {
+        message == "error: {fault.kind.code} at segment {fault.segment}"
+      }
+    }
+  }
+
   run() catch failure {
     return match failure {
       Refusal(refusal) => report(refusal.exit_code, refusal.code)
