@@ -80,6 +80,30 @@ test "--totals comes before or after FILE, and only once" with scenarios {
   })
 }
 
+test "every command line of up to three arguments reads the right input, or is refused"
+    with scenarios {
+  var words = List<Str>()
+  for _ in 0..each(0..=3) {
+    words.push(each("--totals", "-", "a.edi", "absent.edi", "''", "-x"))
+  }
+
+  operands = words.filter(word => word != "--totals")
+  options = words.size - operands.size
+  expected = match (operands[..], options) {
+    ([] | ["-"], 0) => CommandResult { stdout: "SHOP\tR1\t00\t2024-01-15\tUP\t9\t7\tEA\tCR\t\n" }
+    ([] | ["-"], 1) => CommandResult { stdout: "00\tCR\tEA\t1\t7\n" }
+    (["a.edi"], 0) => CommandResult { stdout: example_items }
+    (["a.edi"], 1) => CommandResult { stdout: "00\tRT\tEA\t1\t2\n00\tSC\tLB\t1\t1.5\n" }
+    (["absent.edi"] | ["''"], 0 | 1) => refusal(3, "not-found")
+    else => refusal(2, "usage")
+  }
+
+  input = with_sets(["{bgn}BLI*UP*9*7~RDR*CR~"])
+  with_tool(() => {
+    expect run_command(words.join(" "), input: input) == expected
+  })
+}
+
 test "the given examples of faults" with scenarios {
   one_item = with_sets(["{bgn}BLI*UP*111*1~RDR*RT~"])
   with_tool(() => {

@@ -48,6 +48,12 @@ test "P4: every allowed byte works as each delimiter" {
     == outputs(documents.write(document))
 }
 
+test "P4: a point works as each delimiter, if no quantity has one" {
+  style: Style = each(('.', '>', '~'), ('*', '.', '~'), ('*', '>', '.'))
+  document = documents.build([:item(:whole, :lower, none), :ignored])
+  expect outputs(documents.write(document, [style])) == outputs(documents.write(document))
+}
+
 test "P5: a valid input fails without any one of its segments" (steps: List<Step>, second: Style) {
   document = documents.build(steps)
   styles = [documents.usual_style, allowed_style(second)]
