@@ -22,8 +22,8 @@ pub fn check(input: [u8]) {
 
   var rest = Segments(input), interchanges = Set<InterchangeKey>()
   while rest.next() is some(segment) {
-    invariant rest.whole == whole and nesting.is_sound_before(whole.pieces, rest.last_number)
-    invariant rest.last_id() is :iea
+    // All that has been read so far is whole interchanges that reconcile.
+    invariant rest.last_id() is :iea and nesting.is_sound_before(whole.pieces, rest.last_number)
     invariant interchanges.keys() == nesting.interchange_keys(whole.pieces, rest.last_number)
 
     if segment.id is not :isa { fail segment.fault(:bad_order) }

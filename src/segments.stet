@@ -192,7 +192,6 @@ fn split_ordinary(rest: [u8], number: Size, delimiters: Delimiters) -> Segment {
     fail Fault { kind: :bad_segment, segment: number }
   }
 
-  proof parts_hold_the_other_bytes(bytes, delimiters.element)
   Segment { number, id: identify(id), delimiters, bytes }
 }
 

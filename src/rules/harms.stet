@@ -19,7 +19,6 @@ pub proof fn no_set_disagrees(all: [Piece], st: Int, se: Int) {
   claim number(all[se], 1) == se - st + 1 and all[se].element(2) == all[st].element(2)
 
   opens_only_once(all, st, :st, se, :se, se)
-  prove latest(all, se, :st) == st and fault_at(all, se) is none
 }
 
 pub proof fn no_group_disagrees(all: [Piece], gs: Int, ge: Int) {
@@ -28,7 +27,6 @@ pub proof fn no_group_disagrees(all: [Piece], gs: Int, ge: Int) {
   claim number(all[ge], 2) == number(all[gs], 6)
 
   opens_only_once(all, gs, :gs, ge, :ge, ge)
-  prove latest(all, ge, :gs) == gs and fault_at(all, ge) is none
 }
 
 pub proof fn no_interchange_disagrees(all: [Piece], isa: Int, iea: Int) {
@@ -36,7 +34,6 @@ pub proof fn no_interchange_disagrees(all: [Piece], isa: Int, iea: Int) {
   claim number(all[iea], 1) == all[isa..iea].count(piece => piece.id is :gs)
   claim number(all[iea], 2) == number(all[isa], 13)
 
-  opens_only_once(all, isa, :isa, iea, :iea, iea)
   prove latest(all, iea, :isa) == isa and fault_at(all, iea) is none
 }
 
@@ -45,13 +42,13 @@ pub proof fn no_segment_can_be_lost(all: [Piece], lost: Int) {
   require reconciles(all), 0 <= lost < all.size
   claim not reconciles(all.without(lost))
 
-  shorter = all.without(lost)
-  prove fault_at(all, lost) is none
   if is_content(all[lost].id) {
     miscounts_after(all, lost, lost + 1)
-  } else if lost < shorter.size {
+  } else if lost + 1 < all.size {
     prove fault_at(all, lost + 1) is none
-    prove fault_at(shorter, lost) == :bad_order
+
+    // The segments on either side of an envelope's own can't follow each other.
+    prove fault_at(all.without(lost), lost) == :bad_order
   }
 }
 
@@ -82,10 +79,8 @@ pub proof fn no_item_takes_anothers_rdr(all: [Piece], bli: Int, position: Int) {
     all[rdr].element(position) == code and may_apply(all, rdr, bli)
   }
 
-  st = latest(all, bli, :st)
   is_in_a_set(all, bli)
   finds_a_near_rdr(all, bli + 1, position)
-  finds_a_near_rdr(all, st + 1, position)
 }
 
 // The RDR follows either this BLI or the ST of its set, with no other BLI in between.
@@ -120,10 +115,7 @@ proof fn opens_only_once(all: [Piece], start: Int, opening: Id, end: Int, closin
   decreases at
   claim latest(all, at, opening) == start and open_after(all[at - 1].id) >= open_after(opening)
 
-  if at > start + 1 {
-    opens_only_once(all, start, opening, end, closing, at - 1)
-    prove fault_at(all, at - 1) is none
-  }
+  if at > start + 1 { opens_only_once(all, start, opening, end, closing, at - 1) }
 }
 
 // Walks from a lost segment to its set's SE, which then counts one too many.
@@ -135,17 +127,7 @@ proof fn miscounts_after(all: [Piece], lost: Int, at: Int) {
 
   prove at < all.size and fault_at(all, at) is none
 
-  if all[at].id is :se {
-    finds_the_same_st(all, lost, at)
-    prove fault_at(all.without(lost), at - 1) is not none
-  } else {
-    miscounts_after(all, lost, at + 1)
-  }
-}
-
-proof fn finds_the_same_st(all: [Piece], lost: Int, at: Int) {
-  require 0 < lost < at <= all.size, every between in lost..at { is_content(all[between].id) }
-  claim latest(all.without(lost), at - 1, :st) == latest(all, at, :st)
+  if all[at].id is not :se { miscounts_after(all, lost, at + 1) }
 }
 
 // Walks from a BLI to the segment that ends its item, where a missing disposition would be found.
@@ -154,8 +136,6 @@ proof fn ends_with_a_disposition(all: [Piece], bli: Int, at: Int) {
   require all[bli].id is :bli, is_content(all[at - 1].id), returns.owner(all, at) == bli
   decreases all.size - at
   claim not returns.own_or_default(all, bli, 1).is_empty()
-
-  prove at < all.size and fault_at(all, at) is none and returns.fault_at(all, at) is none
 
   if all[at].id is not :bli | :se { ends_with_a_disposition(all, bli, at + 1) }
 }
@@ -167,7 +147,6 @@ proof fn is_in_a_set(all: [Piece], at: Int) {
   spec st = latest(all, at, :st)
   claim all[st].id is :st and every between in st..=at { all[between].id is not :se }
 
-  prove fault_at(all, at) is none and at > 0
   if all[at - 1].id is not :st { is_in_a_set(all, at - 1) }
 }
 
