@@ -105,6 +105,10 @@ fn run() {
   claim if fails EmptyInput(_) { last read_input returned input and inputs.is_empty(input) }
   claim if fails and not (fails io.Error) { io.with_stdout never called }
 
+  // Nothing else can stop a valid input once it has been read, unless its output is lost.
+  claim if fails Refusal(_) { read_options failed _ or read_input failed _ }
+  claim if fails io.Error(_) { io.with_stdout failed _ }
+
   options = read_options()
   input = read_input(options.file)
   items = reader.read(input)
@@ -119,6 +123,7 @@ fn report(exit_code: u8, message: Str) -> u8 {
 fn main() -> u8 {
   claim run.calls.size == 1 and (result == 0) == (run returned _)
   claim never uses Stdout except [run]
+  claim never uses Log except [io.print_error]
 
   // A failure is reported once, and a fault with its own code and segment.
   claim io.print_error.calls.size == if result == 0 { 0 } else { 1 }
