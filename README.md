@@ -24,29 +24,53 @@ An input of the full 64 MiB takes up to about 2.5 seconds. The most items that f
 memory, and the most rows of totals take 730 MB.
 
 ## Proved
+src/rules/ restates SPEC.md's rules and output for the prover, and the program is proved against
+that, for whatever bytes it reads. `stet prove --list-claims` lists the claims. The main ones are on
+`reader.read` and on `run` in src/main.stet.
+
+- **It accepts every valid input, and no other** (R2 to R15). So an accepted input's envelopes nest,
+  are closed and agree with their trailers, and each of its headers has allowed delimiters.
+- **A refused input gets the right fault:** the first one of the earliest failing pass, at the right
+  segment (R1). It's reported once, the exit code isn't 0, and nothing goes to standard output.
+- **The listing is exact, byte for byte.** It has one line for each BLI, in order, with that BLI's
+  qualifier, product, quantity and unit, its set's details, its interchange's sender, and its own
+  disposition and reason or else its set's defaults.
+- **The totals are exact, from the input's digits to the printed ones.** There is one line for each
+  purpose, disposition and unit present and no others, in byte order, with the count and the sum of
+  exactly its items (P3). Nothing overflows or is rounded.
+- **No input within the size limit can crash or hang the three passes.** The four `panic` calls in
+  them can't be reached. No index or sum in the rest of the program's own code goes out of range.
 - The delimiter check allows three bytes exactly when they all differ, none is a letter, digit or
-  space, and neither separator is CR or LF (P1). Finding them in the header is only tested.
+  space, and neither separator is CR or LF (P1).
 - The trailer check accepts exactly when the counts and the control numbers both agree, and reports
-  a wrong count ahead of a wrong control number (P2). Reading and counting those is only tested.
-- The totals have one row for each purpose, disposition and unit present and no others, in byte
-  order, each with the count and the sum of exactly its items (P3). They can't overflow. Reading
-  and printing quantities is only tested.
-- Given an item's RDR and its set's, the disposition and the reason each come from the first or else
-  the second, and the item is refused exactly when neither has a disposition. Finding which RDR
-  belongs to which item is only tested.
-- Nothing goes to standard output until the input has been read with no fault found. Which inputs
-  have a fault is only tested.
-- No index or sum in the program's own code goes out of range.
+  a wrong count ahead of a wrong control number (P2).
+
+The rules could be restated wrongly, so src/rules/harms.stet also proves, of an input's segments,
+that they let none of these through: a trailer that disagrees with its envelope; the loss of any one
+segment; an item that's dropped or repeated; an item with no disposition or a quantity of zero; and
+an item that takes another item's RDR or another set's.
+
+## Where the proofs stop
+These are only tested.
+- That src/rules/ says what SPEC.md means, and how each fault's code is spelled.
+- Reading the command line, opening the right file, refusing one that's too large, the words of the
+  failures that name no segment, and which nonzero exit code a failure has.
+- That output reaches its reader, and the failure if it doesn't. The proofs cover what a successful
+  run writes.
+- That other delimiters leave the output unchanged (P4).
+- That deleting a segment's bytes makes an input fail (P5). The proof is about the list of segments,
+  and leaves out that losing a header changes how the bytes after it are split.
+- Time and memory. The proofs suppose that memory doesn't run out, and rely on the standard
+  library's claims.
 
 ## Tested
 - Each rule has examples, and the whole program is compared with a plain model of the spec on valid
-  inputs, damaged ones and arbitrary bytes (P6). That covers which fault is reported first.
-- Other delimiters leave the output unchanged (P4), and deleting any segment makes a valid input
-  fail (P5), on generated inputs.
+  inputs, damaged ones and arbitrary bytes (P6). The model, src/model.tests, shares no code with the
+  program or with src/rules/, and has to stay that way, since it's what checks them both.
+- P4 and P5 are tried on generated inputs, and P4 with every allowed byte as each delimiter.
+- Command lines of up to three arguments are tried with every mix of six kinds of argument.
 - The scripts in test/ run the built program on real files and pipes, and on inputs of the full
   size with the most items, rows, segments and envelopes.
 
 ## Checked at run time
-- Four assumptions about what an earlier pass has found, such as that every set is closed, would
-  stop the program with a panic if they were wrong.
 - The program can read only the file that its command line names, and can write no file.
