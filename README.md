@@ -28,6 +28,8 @@ src/rules/ restates SPEC.md's rules and output for the prover, and the program i
 that, for whatever bytes it reads. `stet prove --list-claims` lists the claims. The main ones are on
 `reader.read` and on `run` in src/main.stet.
 
+- **It checks all of the input that the options name.** That's read once, with the spec's size
+  limit, and is refused before the passes exactly when opening or reading it fails.
 - **It accepts every valid input, and no other** (R2 to R15). So an accepted input's envelopes nest,
   are closed and agree with their trailers, and each of its headers has allowed delimiters.
 - **A refused input gets the right fault:** the first one of the earliest failing pass, at the right
@@ -53,8 +55,9 @@ an item that takes another item's RDR or another set's.
 ## Where the proofs stop
 These are only tested.
 - That src/rules/ says what SPEC.md means, and how each fault's code is spelled.
-- Reading the command line, opening the right file, refusing one that's too large, the words of the
-  failures that name no segment, and which nonzero exit code a failure has.
+- Reading the command line into options, and whether a failed read is called `not-found`,
+  `too-large` or `unreadable`.
+- The words of the failures that name no segment, and which nonzero exit code a failure has.
 - That output reaches its reader, and the failure if it doesn't. The proofs cover what a successful
   run writes.
 - That other delimiters leave the output unchanged (P4).

@@ -53,7 +53,16 @@ fn path_of(operand: system.Setting) -> Path? {
 }
 
 fn read_input(file: Path?) -> List<u8> {
+  // It reads that file in one go, up to the spec's limit, and returns all that it read.
+  claim before io.reader_or_stdin(opened) { opened == file }
+  claim before io.Reader.read_all(_, max_bytes) { max_bytes == 67_108_864 }
+  claim io.reader_or_stdin.calls.size == 1 and io.Reader.read_all.calls.size <= 1
+  claim never uses files except [io.reader_or_stdin, io.Reader.read_all]
+  claim never uses Stdin except [io.reader_or_stdin, io.Reader.read_all]
   claim if succeeds { last io.Reader.read_all returned bytes and result == bytes }
+
+  // It has no reason of its own to refuse an input.
+  claim fails == (io.reader_or_stdin failed _ or io.Reader.read_all failed _)
 
   io.reader_or_stdin(file).read_all(max_input_bytes) catch e {
     fail match e.reason {
@@ -79,6 +88,12 @@ fn print_totals(rows: [totals.Row]) {
 }
 
 fn run() {
+  // The input is the one that the options name, and it's read only once.
+  claim before read_input(file) { last read_options returned options and file == options.file }
+  claim read_input.calls.size <= 1
+  claim never uses files except [read_input]
+  claim never uses Stdin except [read_input]
+
   // Nothing is printed until the whole input has passed.
   claim before io.with_stdout(_) { reader.read returned _ }
   claim never uses Stdout except [io.with_stdout]
@@ -124,6 +139,8 @@ fn main() -> u8 {
   claim run.calls.size == 1 and (result == 0) == (run returned _)
   claim never uses Stdout except [run]
   claim never uses Log except [io.print_error]
+  claim never uses files except [run]
+  claim never uses Stdin except [run]
 
   // A failure is reported once, and a fault with its own code and segment.
   claim io.print_error.calls.size == if result == 0 { 0 } else { 1 }
