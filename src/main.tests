@@ -1,5 +1,6 @@
 // These tests run the real main on a simulated machine.
-import server/scenarios { CommandResult, run_command, start_command }
+import system { FakeDisk, FakeStdin, FsError }
+import server/scenarios { CommandResult, main_host, run_command, start_command }
 import ./damage { Edit }
 import ./documents { Step, every_kind_of_step }
 import ./model
@@ -147,6 +148,31 @@ test "a FILE that can't be read" with scenarios {
     expect run_command("''") == refusal(3, "not-found")
     expect run_command("folder") == refusal(3, "unreadable")
   })
+}
+
+test "a FILE that the user may not read is unreadable" with scenarios {
+  with_tool(() => {
+    main_host().edit_disk(disk => { disk.denied = ["a.edi"] })
+    expect run_command("a.edi") == refusal(3, "unreadable")
+  })
+}
+
+test "any other failure to open or read is unreadable"
+    with Fs, Disk, FileInfo, FileControl = FakeDisk.new(), Stdin = FakeStdin.new(example) {
+  reason = each(FsError.all.filter(case => case is not :missing | :not_folder | :too_large))
+  Fs.files["a.edi"] = example.bytes
+  expect read_input("a.edi") == example.bytes
+
+  Disk.open.answer_next(:failed(reason))
+  expect read_input("a.edi") fails :unreadable
+
+  Disk.read_at_yielding.answer_next(:failed(reason))
+  expect read_input("a.edi") fails :unreadable
+
+  // The bytes that came before the failure mustn't pass for the whole input.
+  Stdin.read_into.answer_next(:ok(1))
+  Stdin.read_into.answer_next(:failed(reason))
+  expect read_input(none) fails :unreadable
 }
 
 test "a reader that goes away ends the tool with 141" with scenarios {
