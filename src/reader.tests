@@ -115,3 +115,10 @@ test "every byte changed to each kind of byte ends as the model says" {
     expect_as_modeled(input)
   }
 }
+
+test "an element of any text has no size limit" {
+  var document = documents.build(every_kind_of_step)
+  (at, position) = each((1, 1), (1, 8), (2, 1))  // GS01, GS08 and ST01
+  document[at][position].add("x".repeat(100_000))
+  expect_as_modeled(documents.write(document))
+}
