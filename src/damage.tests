@@ -38,6 +38,7 @@ pub const values: List<Text> = [
   "x".repeat(31),
   "x".repeat(48),
   "x".repeat(49),
+  "004010".repeat(12_000),  // Many elements have no size limit.
 ]
 
 // Each number picks a segment, an element or one of `values`, and wraps around.
