@@ -92,7 +92,13 @@ fn Piece.raw(self, position: Int) -> Text {
 fn Piece.need(self, holds: Bool, code: Str) { insist(holds, code, @number) }
 
 // R7. An optional element that's absent is "".
-fn Piece.text(self, position: Int, low: Int = 1, high: Int = 9999, optional: Bool = false) -> Text {
+fn Piece.text(
+  self,
+  position: Int,
+  low: Int = 1,
+  high: Int = Int.max_value(),
+  optional: Bool = false,
+) -> Text {
   text = @raw(position)
   if text == "" {
     @need(optional, "missing-element")
