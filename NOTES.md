@@ -7,7 +7,11 @@
 - **What is a group with no sets, or an interchange with no groups?** R6 wants one or more, so the
   GE or IEA is `bad-order`, even if it declares a count of 0.
 - **What if the output can't be written?** The spec lists no such failure. It is
-  `error: unwritable` with exit 101, or a quiet exit 141 if the reader has closed the pipe.
+  `error: unwritable` with exit 101, or a quiet exit 141 if the reader has closed the pipe. What was
+  written before that stays, and may end in the middle of a line.
+- **What if the file changes while it's read?** It is read up to the size that it had when it was
+  opened, so an interchange that's added meanwhile is left out, with no failure. A file that shrinks
+  meanwhile is `unreadable`. The alternative is to call any change `unreadable`.
 
 ## Rules that must always hold
 1. Nothing is printed unless the whole input is valid. A failure is one listed line on standard

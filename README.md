@@ -72,8 +72,11 @@ These are only tested.
   program or with src/rules/, and has to stay that way, since it's what checks them both.
 - P4 and P5 are tried on generated inputs, and P4 with every allowed byte as each delimiter.
 - Command lines of up to three arguments are tried with every mix of six kinds of argument.
+- Opening a file, reading it and reading standard input are each made to fail for every reason that
+  should give `unreadable`.
 - The scripts in test/ run the built program on real files and pipes, and on inputs of the full
   size with the most items, rows, segments and envelopes.
 
 ## Checked at run time
-- The program can read only the file that its command line names, and can write no file.
+- The program can read only the files and folders that its command line names, and can write no
+  file.
