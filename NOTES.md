@@ -7,19 +7,26 @@ None.
 1. Nothing is printed unless the whole input is valid. A failure is one listed line on standard
    error, whatever the bytes were.
 2. A file that has lost a segment, or whose trailer disagrees with its envelope, is never accepted.
-3. Every returned item is listed once, in order, with its own disposition and reason or else its
-   own set's defaults, and never another item's or another set's.
+3. The plain listing has every returned item once, in order. In any listing, an item has its own
+   disposition and reason or else its own set's defaults, and never another item's or another set's.
 4. Totals are exact: each item is counted in one row, and nothing is rounded or overflows.
 5. The sender's choice of delimiters never changes the output, and delimiters that could be taken
    for data are refused.
-6. The fault that's reported is the first one of the earliest failing pass.
+6. The fault that's reported is the first one of the earliest failing pass. A return is only
+   reported as `unclear` once all three have passed.
+7. `--open` lists every item of every open return once, each return's from a single notice, and
+   never an item that was replaced, cancelled or sent as a test.
+8. No notice changes the state or items of any return but its own.
+9. `--open --totals` counts and sums exactly the lines of `--open`.
 
 ## Other rules that a user would notice
-- Every argument that starts with `-`, apart from `-` and `--totals`, is an unknown option. That
-  includes `--help` and `--`, so write `./-x` for a file named `-x`.
+- Every argument that starts with `-`, apart from `-`, `--totals`, `--open` and `--status`, is an
+  unknown option. That includes `--help` and `--`, so write `./-x` for a file named `-x`.
 - A FILE that is empty text, or whose path goes through something that isn't a folder, is
   `not-found`. A folder is `unreadable`, and so is a file that shrinks while it's read.
 - `unsupported` is found with its element, so a wrong GS01 is reported before a malformed GS06.
 - A second BGN or RDR has its elements checked before it is called a `duplicate`.
 - An RDR with no elements still counts as the one RDR of its item or set.
 - An ISA06 of only spaces prints as an empty sender.
+- Only a capital `T` in ISA15 marks a test. Any other value, such as `t` or `I`, counts as real.
+- ISA05 isn't printed, so two returns that differ only in it show the same sender and reference.
