@@ -4,7 +4,7 @@ part proofs/contents
 import time
 import ./elements
 import ./faults { Fault }
-import ./items { Code, Item, Notice }
+import ./items { Code, Contents, Item, Notice, Transaction }
 import ./quantities { Thousandths }
 import ./rules/forms
 import ./rules/nesting
@@ -14,6 +14,9 @@ import ./rules/splitting { Piece, Split, latest }
 import ./segments { Segment, Segments }
 
 const default_unit = Code("EA")
+
+// What an ISA says of the notices under it.
+type Origin { qualifier: Code, sender: Str, is_test: Bool }
 
 // What a BLI says, and its segment's number.
 type ItemLine { segment: Int, qualifier: Code, product: Str, quantity: Thousandths, unit: Code }
@@ -26,40 +29,42 @@ spec fn Handling.says(self, disposition: [u8], reason: [u8]) -> Bool {
   (@disposition?.bytes() else []) == disposition and (@reason else "") == reason and @reason != ""
 }
 
-// Returns the items in input order. The input must have passed the first two passes.
-pub fn read(input: [u8]) -> List<Item> {
+// The input must have passed the first two passes.
+pub fn read(input: [u8]) -> Contents {
   spec whole = splitting.split(input, none)
   spec all = whole.pieces
   proved require whole.fault is none and nesting.reconciles(all)
   claim succeeds == returns.is_sound_before(all, all.size)
   claim if succeeds {
-    result.map(item => item.entry()) == returns.entries(all, all.size)
+    result.items.map(item => item.entry()) == returns.entries(all, all.size)
   }
 
   claim if fails fault { returns.is_first_fault(fault, all) }
 
   proof reconciled_is_in_order(whole)
-  var rest = Segments(input), sender = "", found = List<Item>()
+  var rest = Segments(input), origin: Origin? = none, found = Contents {}
   while rest.next() is some(segment) {
     invariant rest.whole == whole and rest.last_id() is :isa | :gs | :se | :ge | :iea
     invariant returns.is_sound_before(all, rest.last_number) and lists(found, all, rest.last_number)
-    invariant if rest.last_number > 0 { sender == returns.sender(all, rest.last_number) }
+    invariant if rest.last_number > 0 { origin?.sender == returns.sender(all, rest.last_number) }
     decreases all.size - rest.last_number
 
-    if segment.id is :isa { sender = read_sender(segment) }
-    if segment.id is :st { read_set(sender, edit rest, edit found) }
+    if segment.id is :isa { origin = read_origin(segment) }
+    if segment.id is :st {
+      read_set(origin else panic("the first pass found a header first"), edit rest, edit found)
+    }
   }
 
   found
 }
 
-// Reads from just after an ST up to its SE, and adds the set's items to `found`.
-fn read_set(sender: Str, edit rest: Segments, edit found: List<Item>) {
+// Reads from just after an ST up to its SE, and adds the set and its items to `found`.
+fn read_set(origin: Origin, edit rest: Segments, edit found: Contents) {
   spec all = (old rest).whole.pieces
   spec start = (old rest).last_number
   proved require is_in_order(rest.whole) and rest.last_id() is :st
   proved require returns.is_sound_before(all, start) and lists(found, all, start)
-  proved require sender == returns.sender(all, start)
+  proved require origin.sender == returns.sender(all, start)
   claim rest.whole == old rest.whole
   claim if fails fault { returns.is_found_at(fault, all, rest.last_number - 1) }
   claim if succeeds {
@@ -73,8 +78,17 @@ fn read_set(sender: Str, edit rest: Segments, edit found: List<Item>) {
   first = next_in_set(edit rest)
   if first.id is not :bgn { fail first.fault(:missing_segment) }
   (purpose, reference, date) = read_beginning(first)
-  notice = Frozen.of(Notice { sender, reference, purpose, date })
+  notice = Frozen.of(Notice {
+    segment: first.number,
+    sender_qualifier: origin.qualifier,
+    sender: origin.sender,
+    is_test: origin.is_test,
+    reference,
+    purpose,
+    date,
+  })
 
+  first_item = found.items.size
   (defaults, first_boundary) = read_to_boundary(edit rest)
   var boundary = first_boundary
   while boundary.id is :bli {
@@ -89,9 +103,11 @@ fn read_set(sender: Str, edit rest: Segments, edit found: List<Item>) {
 
     line = read_item_line(boundary)
     (own, next_boundary) = read_to_boundary(edit rest)
-    found.push(complete_item(notice, line, own, defaults))
+    found.items.push(complete_item(notice, line, own, defaults))
     boundary = next_boundary
   }
+
+  found.sets.push(Transaction { notice, start: first_item, end: found.items.size })
 }
 
 // Reads up to the next BLI or SE. Returns what the RDR on the way said, and that BLI or SE. It
@@ -197,11 +213,18 @@ fn complete_item(
   }
 }
 
-fn read_sender(isa: Segment) -> Str {
-  claim result == isa.piece().element(6).trim_end_chars(" ")
+fn read_origin(isa: Segment) -> Origin {
+  claim result.sender == isa.piece().element(6).trim_end_chars(" ")
 
-  padded = isa.element(6).utf8() else panic("the first pass found the header's elements printable")
-  padded.trim_end_chars(" ")
+  Origin {
+    qualifier: Code(header_text(isa, 5)),
+    sender: header_text(isa, 6).trim_end_chars(" "),
+    is_test: header_text(isa, 15) == "T",
+  }
+}
+
+fn header_text(isa: Segment, position: Int) -> Str {
+  isa.element(position).utf8() else panic("the first pass found the header's elements printable")
 }
 
 // This and the next two read their elements by position, so that the first fault is the one

@@ -4,7 +4,7 @@ import ./samples { bgn, with_sets }
 fn verdict(bodies: [Str]) -> Text {
   input = with_sets(bodies)
   found = read(input) catch fault { return "{fault.kind.code} {fault.segment}" }
-  found
+  found.items
     .map(item => "{item.product} {item.unit} {item.disposition} {item.reason else "-"}")
     .join(", ")
 }
@@ -15,12 +15,28 @@ fn after_bgn(body: Str) -> Text { verdict([bgn + body]) }
 test "an item has its set's details, and its sender loses only trailing spaces" {
   input = with_sets(["BGN*13* R 1 *00010203~BLI*UP*111*1.5*LB~RDR*RT*DMG~"])
     .replace("*SHOP           *", "* MY SHOP       *")
-  [item] = read(input) else panic("there's one item")
+  [item] = read(input).items else panic("there's one item")
   expect item.notice.sender == " MY SHOP" and item.notice.reference == " R 1 "
   expect item.notice.purpose == Code("13") and "{item.notice.date}" == "0001-02-03"
   expect item.qualifier == Code("UP") and item.product == "111"
   expect item.quantity == 1500 and item.unit == Code("LB")
   expect item.disposition == Code("RT") and item.reason == "DMG"
+}
+
+test "every set is kept with its own items, even if it has none" {
+  input = with_sets(["{bgn}RDR*RT~BLI*UP*a*1~BLI*UP*b*1~", bgn, "{bgn}BLI*UP*c*1~RDR*RT~"])
+  found = read(input)
+  expect found.sets.map(set => set.notice.segment) == [4, 10, 13]
+  expect found.sets.map(set => found.items_of(set).map(item => item.product).join(" "))
+    == ["a b", "", "c"]
+}
+
+test "a notice has its own interchange's ISA05, and is a test only if its ISA15 is T" {
+  usage = each("T", "P", "t", "I", " ")
+  usual = with_sets([bgn])
+  input = usual.replace("*ZZ*SHOP", "*01*SHOP").replace("*P*>", "*{usage}*>") + usual
+  expect read(input).sets.map(set => (set.notice.sender_qualifier, set.notice.is_test))
+    == [(Code("01"), usage == "T"), (Code("ZZ"), false)]
 }
 
 test "a set begins with its one BGN" {

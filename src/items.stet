@@ -21,7 +21,15 @@ pub fn Code.new(text: Str) -> Code {
 pub spec fn Code.bytes(self) -> [u8] { [@first, @second] }
 
 // What all the items of one transaction set have in common.
-pub data Notice { sender: Text, reference: Text, purpose: Code, date: time.Date }
+pub data Notice {
+  segment: Size,  // its BGN's number, which tells it from every other notice
+  sender_qualifier: Code,
+  sender: Text,
+  is_test: Bool,
+  reference: Text,
+  purpose: Code,
+  date: time.Date,
+}
 
 // A returned item, with its set's defaults filled in. An input can hold six million of these, so
 // they share their notice and borrow their text from the input.
@@ -34,6 +42,14 @@ pub data Item {
   disposition: Code,
   reason: Str?,
 }
+
+// A transaction set. Its items are at `start..end` among the input's, and there may be none.
+pub data Transaction { notice: Frozen<Notice>, start: Size, end: Size }
+
+// Both lists are in input order.
+pub data Contents { sets: List<Transaction> = [], items: List<Item> = [] }
+
+pub fn Contents.items_of(self, set: Transaction) -> [Item] { @items[set.start..set.end] }
 
 // What claims compare with the spec.
 pub spec fn Item.entry(self) -> Entry {

@@ -126,7 +126,7 @@ fn run() {
 
   options = read_options()
   input = read_input(options.file)
-  items = reader.read(input)
+  items = reader.read(input).items
   if options.wants_totals { print_totals(totals.rows(items)) } else { print_items(items) }
 }
 

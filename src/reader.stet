@@ -1,14 +1,14 @@
-// Checks a whole input, and returns its items.
+// Checks a whole input, and returns its sets and their items.
 import ./contents
 import ./envelopes
 import ./faults { EmptyInput, Fault }
-import ./items { Item }
+import ./items { Contents }
 import ./rules/inputs
 import ./segments
 
 // Each pass covers the whole input before the next begins, so the failure is the first fault of the
 // earliest pass that has one (R1).
-pub fn read(input: [u8]) -> List<Item> {
+pub fn read(input: [u8]) -> Contents {
   proved require input.size <= 67_108_864  // This limit comes from the spec.
 
   // Whatever the bytes are, it ends in one of the ways below (P6).
@@ -17,7 +17,10 @@ pub fn read(input: [u8]) -> List<Item> {
 
   // It accepts every valid input and no other, and returns just that input's items, in order.
   claim succeeds == inputs.is_valid(input)
-  claim if succeeds { result.map(item => item.entry()) == inputs.entries(input) }
+  claim if succeeds {
+    result.items.map(item => item.entry()) == inputs.entries(input)
+  }
+
   claim (fails EmptyInput) == inputs.is_empty(input)
   claim if fails Fault(fault) { inputs.is_first_fault(fault, input) }
   claim if succeeds {

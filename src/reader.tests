@@ -7,7 +7,7 @@ import ./totals
 
 // Returns both of the program's outputs.
 fn outputs(input: [u8]) -> (List<Text>, List<Text>) {
-  items = read(input)
+  items = read(input).items
   (items.map(item => lines.of_item(item)), totals.rows(items).map(row => lines.of_row(row)))
 }
 

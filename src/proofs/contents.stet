@@ -21,9 +21,9 @@ spec fn is_reached(segment: Segment, rest: Segments) -> Bool {
     and returns.is_sound_before(rest.whole.pieces, segment.number - 1)
 }
 
-// `found` is the items whose BLIs are before `end`.
-spec fn lists(found: [Item], all: [Piece], end: Int) -> Bool {
-  0 <= end <= all.size and found.map(item => item.entry()) == returns.entries(all, end)
+// `found` has the items whose BLIs are before `end`.
+spec fn lists(found: Contents, all: [Piece], end: Int) -> Bool {
+  0 <= end <= all.size and found.items.map(item => item.entry()) == returns.entries(all, end)
 }
 
 // The segments in `start..end` begin no item, set or interchange.
