@@ -1,0 +1,90 @@
+import ./reader
+import ./samples { with_sets }
+
+// A notice for return R1, on a day in January 2024. Its BGN is followed by `rest`.
+fn notice(purpose: Str, day: Int, rest: Str = "") -> Text {
+  "BGN*{purpose}*R1*202401{day.zero_pad(2)}~{rest}"
+}
+
+const one = "BLI*UP*a*1~RDR*RT~"
+const two = "BLI*UP*a*2~RDR*RT~"
+
+// Returns each return's state. An open or unclear one has its notice's position, counting from 0.
+fn verdict(input: Str) -> Text {
+  contents = reader.read(input)
+  segments = contents.sets.map(set => set.notice.segment)
+  returns(contents)
+    .map(found => match found.state {
+      :open(set) => "open {segments.find(set.notice.segment) else -1}"
+      :cancelled => "cancelled"
+      :unclear(segment) => "unclear {segments.find(segment) else -1}"
+    })
+    .join(", ")
+}
+
+fn after(notices: [Str]) -> Text { verdict(with_sets(notices)) }
+
+test "every purpose after every state" {
+  // The results are for a new return, one that's open with `one`, a cancelled and an unclear one.
+  (purpose, items, results) = each(
+    ("00", one, ["open 0", "open 0", "open 1", "unclear 0"]),
+    ("00", two, ["open 0", "unclear 1", "open 1", "unclear 0"]),
+    ("00", "", ["open 0", "unclear 1", "open 1", "unclear 0"]),
+    ("05", one, ["open 0", "open 1", "open 1", "open 1"]),
+    ("05", "", ["open 0", "open 1", "open 1", "open 1"]),
+    ("01", two, ["cancelled", "cancelled", "cancelled", "cancelled"]),
+    ("07", two, ["open 0", "open 0", "cancelled", "unclear 0"]),
+    ("04", one, ["unclear 0", "unclear 1", "unclear 1", "unclear 0"]),
+  )
+  next = notice(purpose, 2, items)
+  expect after([next]) == results[0]
+  for at, earlier in ["00", "01", "13"] {
+    expect after([notice(earlier, 1, one), next]) == results[at + 1]
+  }
+}
+
+test "notices are applied by date, and ties in input order" {
+  expect after([notice("01", 2), notice("00", 1)]) == "cancelled"
+  expect after([notice("01", 1), notice("00", 1)]) == "open 1"
+  expect after([notice("00", 1), notice("01", 1)]) == "cancelled"
+  expect after(["BGN*05*R1*99990101~", "BGN*01*R1*00011231~", notice("01", 31)]) == "open 0"
+}
+
+test "a return is unclear from the notice that last turned it so" {
+  expect after([notice("04", 1), notice("05", 2), notice("04", 4), notice("04", 3)]) == "unclear 3"
+}
+
+test "a resend may spell its items differently" {
+  resend = notice("00", 2, "RDR*RT~N1*ST~BLI*UP*a*01.0*EA~")
+  expect after([notice("00", 1, one), resend]) == "open 0"
+}
+
+test "items differ by any of their six fields, their number or their order" {
+  other = each(
+    "BLI*VN*a*1~RDR*RT~{two}",
+    "BLI*UP*a *1~RDR*RT~{two}",
+    "BLI*UP*a*1.001~RDR*RT~{two}",
+    "BLI*UP*a*1*LB~RDR*RT~{two}",
+    "BLI*UP*a*1~RDR*SC~{two}",
+    "{one}BLI*UP*a*2~RDR*RT*DM~",
+    "{one}",
+    "{one}{two}{two}",
+    "{two}{one}",
+  )
+  expect after([notice("00", 1, one + two), notice("00", 2, other)]) == "unclear 1"
+}
+
+test "a return is its exact ISA05, ISA06 and BGN02, and a test belongs to none" {
+  opened = with_sets([notice("00", 1)])
+  cancelled = with_sets([notice("01", 2)]).replace("000000001", "000000002")
+  (from, to) = each(
+    ("*ZZ*SHOP", "*zz*SHOP"),
+    ("*SHOP  ", "* SHOP "),
+    ("*SHOP  ", "*shop  "),
+    ("*R1*", "*R1 *"),
+    ("*R1*", "*r1*"),
+  )
+  expect verdict(opened + cancelled.replace(from, to)) == "open 0, cancelled"
+  expect verdict(opened + cancelled.replace("DEPOT", "OTHER")) == "cancelled"
+  expect verdict(opened + cancelled.replace("*P*>", "*T*>")) == "open 0"
+}
