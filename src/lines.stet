@@ -3,6 +3,7 @@ import ./items { Item }
 import ./quantities
 import ./rules/output
 import ./totals { Row }
+import ./tracking { Return }
 
 pub fn of_item(item: Item) -> Text {
   claim result == output.item_line(item.entry())
@@ -21,4 +22,14 @@ pub fn of_row(row: Row) -> Text {
   category = row.category
   sum = quantities.format(row.total.sum)
   "{category.purpose}\t{category.disposition}\t{category.unit}\t{row.total.count}\t{sum}\n"
+}
+
+pub fn of_return(found: Return) -> Text {
+  state = match found.state {
+    :open(_) => "open"
+    :cancelled => "cancelled"
+    :unclear(_) => "unclear"
+  }
+
+  "{found.sender}\t{found.reference}\t{state}\t{found.latest}\t{found.notices}\n"
 }

@@ -1,7 +1,8 @@
 // x12returns [--totals] [FILE]
+// x12returns --status [FILE]
 //
-// Lists or totals the returned items in an X12 180 file. This is the only module that reads or
-// writes.
+// Lists or totals the returned items in an X12 180 file, or says where each return stands. This is
+// the only module that reads or writes.
 must only panic explicitly
 
 import io
@@ -13,11 +14,15 @@ import ./reader
 import ./rules/inputs
 import ./rules/output
 import ./totals
+import ./tracking
 
 const max_input_bytes = 67_108_864
 
+// What's printed.
+type View = items | totals | status
+
 // With no `file`, the input is standard input.
-data Options { wants_totals: Bool, file: Path? }
+data Options { view: View, file: Path? }
 
 // The failures that come before the input is looked at.
 table Refusal | code: Str    | exit_code: u8 {
@@ -30,19 +35,29 @@ table Refusal | code: Str    | exit_code: u8 {
 // This doesn't use std/cli, which accepts --help and --, and refuses an empty FILE. The spec has
 // other answers for all three.
 fn read_options() -> Options {
-  var wants_totals = false, operand: system.Setting? = none
+  var wants_totals = false, wants_status = false, operand: system.Setting? = none
   for argument in Env.args() {
     is_operand = argument == "-" or not argument.starts_with("-")
     if is_operand and operand is none {
       operand = argument
     } else if argument == "--totals" and not wants_totals {
       wants_totals = true
+    } else if argument == "--status" and not wants_status {
+      wants_status = true
     } else {
       fail Refusal.usage
     }
   }
 
-  Options { wants_totals, file: path_of(operand else "-") }
+  view = view_for(wants_totals, wants_status) else fail Refusal.usage
+  Options { view, file: path_of(operand else "-") }
+}
+
+table view_for(wants_totals: Bool, wants_status: Bool) -> View? {
+  false | false => :items
+  true  | false => :totals
+  false | true  => :status
+  _     | true  => none
 }
 
 // Returns none for standard input.
@@ -87,6 +102,10 @@ fn print_totals(rows: [totals.Row]) {
   io.with_stdout(add => for row in rows { add(lines.of_row(row)) })
 }
 
+fn print_returns(returns: [tracking.Return]) {
+  io.with_stdout(add => for found in returns { add(lines.of_return(found)) })
+}
+
 fn run() {
   // The input is the one that the options name, and it's read only once.
   claim before read_input(file) { last read_options returned options and file == options.file }
@@ -103,12 +122,12 @@ fn run() {
     last read_options returned options
       and last read_input returned input
       and inputs.is_valid(input)
-      and if options.wants_totals {
-        last totals.rows returned rows
+      and match options.view {
+        :items => io.printed() == output.listing(inputs.entries(input))
+        :totals => last totals.rows returned rows
           and output.are_totals(rows, inputs.entries(input))
           and io.printed() == output.summary(rows)
-      } else {
-        io.printed() == output.listing(inputs.entries(input))
+        :status => true
       }
   }
 
@@ -126,8 +145,12 @@ fn run() {
 
   options = read_options()
   input = read_input(options.file)
-  items = reader.read(input).items
-  if options.wants_totals { print_totals(totals.rows(items)) } else { print_items(items) }
+  contents = reader.read(input)
+  match options.view {
+    :items => print_items(contents.items)
+    :totals => print_totals(totals.rows(contents.items))
+    :status => print_returns(tracking.returns(contents))
+  }
 }
 
 fn report(exit_code: u8, message: Str) -> u8 {

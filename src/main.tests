@@ -5,6 +5,7 @@ import ./damage { Edit }
 import ./documents { Step, every_kind_of_step }
 import ./model
 import ./samples { bgn, gs, iea, isa, with_sets }
+import ./traffic { Sent }
 
 const example = "{isa}{gs}ST*180*0001~BGN*00*RMA1*20240115~RDR*RT*DM~BLI*UP*111*2~"
   + "BLI*VN*AB-2*01.500*LB~RDR*SC~SE*7*0001~GE*1*1~{iea}"
@@ -105,6 +106,57 @@ test "every command line of up to three arguments reads the right input, or is r
   })
 }
 
+// Returns an interchange with this control number, to follow another.
+fn later_sets(control: Int, bodies: [Str]) -> Text {
+  with_sets(bodies).replace("000000001", control.zero_pad(9))
+}
+
+fn as_test(interchange: Str) -> Text { interchange.replace("*P*>", "*T*>") }
+
+const week = with_sets([
+  "BGN*00*RMA1*20240115~RDR*RT*DM~BLI*UP*111*10~BLI*UP*112*1~",
+  "BGN*00*RMA2*20240115~RDR*RT~BLI*UP*222*5~",
+  "BGN*00*RMA3*20240115~RDR*RT~BLI*UP*333*2~BLI*VN*AB-2*1.5*LB~RDR*SC~",
+])
+  + later_sets(2, [
+    "BGN*05*RMA1*20240116~RDR*RT*DM~BLI*UP*111*8~",
+    "BGN*01*RMA2*20240116~",
+    "BGN*01*RMA0*20240116~RDR*RT~BLI*UP*999*4~",
+  ])
+  + as_test(later_sets(3, ["BGN*00*TEST*20240117~RDR*RT~BLI*UP*111*99~", "BGN*01*RMA3*20240117~"]))
+
+const muddle = with_sets([
+  "BGN*00*X*20240115~RDR*RT~BLI*UP*1*1~",
+  "BGN*00*X*20240116~RDR*RT~BLI*UP*1*2~",
+  "BGN*00*Y*20240115~RDR*RT~BLI*UP*2*1~",
+  "BGN*00*Y*20240115~RDR*SC~BLI*UP*2*1~",
+  "BGN*04*Z*20240110~",
+  "BGN*05*X*20240117~",
+  "BGN*04*Y*20240118~",
+])
+
+test "the given examples of --status" with scenarios {
+  of_week = "SHOP\tRMA1\topen\t2024-01-16\t2\nSHOP\tRMA2\tcancelled\t2024-01-16\t2\n"
+    + "SHOP\tRMA3\topen\t2024-01-15\t1\nSHOP\tRMA0\tcancelled\t2024-01-16\t1\n"
+  of_muddle = "SHOP\tX\topen\t2024-01-17\t3\nSHOP\tY\tunclear\t2024-01-18\t3\n"
+    + "SHOP\tZ\tunclear\t2024-01-10\t1\n"
+  with_tool(() => {
+    expect run_command("--status", input: week) == CommandResult { stdout: of_week }
+    expect run_command("--status -", input: muddle) == CommandResult { stdout: of_muddle }
+    expect run_command("--status --totals", input: week) == refusal(2, "usage")
+  })
+}
+
+test "a test gives a return no line, no place in the order, no date and no count" with scenarios {
+  tests = as_test(with_sets(["BGN*00*B*20250101~", "BGN*00*C*20250101~"]))
+  input = tests + later_sets(2, ["BGN*00*A*20240115~", "BGN*00*B*20240115~"])
+  stdout = "SHOP\tA\topen\t2024-01-15\t1\nSHOP\tB\topen\t2024-01-15\t1\n"
+  with_tool(() => {
+    expect run_command("--status", input: input) == CommandResult { stdout }
+    expect run_command("--status", input: tests) == CommandResult {}
+  })
+}
+
 test "the given examples of faults" with scenarios {
   one_item = with_sets(["{bgn}BLI*UP*111*1~RDR*RT~"])
   with_tool(() => {
@@ -184,17 +236,27 @@ test "a reader that goes away ends the tool with 141" with scenarios {
 }
 
 fn expect_as_modeled(input: [u8]) {
-  for wants_totals in [false, true] {
-    expected = (CommandResult { stdout: model.output(input, wants_totals) }) catch rejected {
+  for options in model.all_options {
+    expected = (CommandResult { stdout: model.output(input, options) }) catch rejected {
       refusal(1, rejected.message)
     }
 
-    expect run_command(if wants_totals { "--totals" } else { "" }, input: input) == expected
+    expect run_command(options, input: input) == expected
   }
 }
 
 test "valid inputs print what the model does" (steps: List<Step>) with scenarios {
   with_tool(() => expect_as_modeled(documents.write(documents.build(steps))))
+}
+
+test "notices that share returns end as the model says" (notices: List<Sent>) with scenarios {
+  with_tool(() => expect_as_modeled(traffic.write(notices)))
+}
+
+test "one return's notices end as the model says" (notices: List<Sent>) with scenarios {
+  history =
+    notices.map(sent => Sent { ..sent, sender: :usual, is_test: false, is_second_return: false })
+  with_tool(() => expect_as_modeled(traffic.write(history)))
 }
 
 test "P6: inputs with edited segments end as the model says" (

@@ -10,22 +10,24 @@ type Piece { number: Int, parts: List<List<u8>>, component: u8 }
 // The ten fields of an item's line, with the quantity in thousandths.
 type Line = List<Text>
 
-// Returns what the program should print.
-pub fn output(input: [u8], wants_totals: Bool) -> Text {
+pub const all_options: List<Text> = ["", "--totals", "--status"]
+
+// Returns what the program should print, given one of `all_options`.
+pub fn output(input: [u8], options: Str) -> Text {
   pieces = split(input)
   check_envelopes(pieces)
-  var lines = read_lines(pieces)
-  if wants_totals { lines = total(lines) }
-
-  var text = ""
-  for edit line in lines {
-    at = if wants_totals { 4 } else { 6 }
-    line[at] = decimal(line[at])
-    text.add(line.join("\t") + "\n")
+  lines = read_lines(pieces)
+  rows = match options {
+    "" => lines.map(line => shown(line))
+    "--totals" => total(lines)
+    "--status" => status(read_notices(pieces, lines))
+    else => panic("these options aren't modeled")
   }
 
-  text
+  rows.map(row => row.join("\t") + "\n").join("")
 }
+
+fn shown(line: Line) -> Line { line[..6] + [decimal(line[6])] + line[7..] }
 
 fn insist(holds: Bool, code: Str, number: Int) {
   if not holds { fail Rejected { message: "{code} at segment {number}" } }
@@ -257,6 +259,72 @@ fn total(lines: [Line]) -> List<Line> {
   categories.dedup()
   categories.map(wanted => {
     members = lines.filter(line => category(line) == wanted)
-    wanted + ["{members.size}", "{members.sum(line => value(line[6]))}"]
+    wanted + ["{members.size}", decimal("{members.sum(line => value(line[6]))}")]
+  })
+}
+
+// `key` is ISA05, ISA06 and BGN02, and `number` is the BGN's.
+type Notice { key: List<Text>, number: Int, purpose: Text, date: Text, lines: List<Line> = [] }
+
+// R16. It deals the lines out to their sets, and leaves out the tests.
+fn read_notices(pieces: [Piece], lines: [Line]) -> List<Notice> {
+  var notices = List<Notice>(), header = 0, dealt = 0
+  for at, piece in pieces {
+    if piece.raw(0) == "ISA" { header = at }
+    is_real = pieces[header].raw(15) != "T"
+    if piece.raw(0) == "BGN" and is_real {
+      key: List<Text> = [pieces[header].raw(5), pieces[header].raw(6), piece.raw(2)]
+      notices.push(Notice { key, number: piece.number, purpose: piece.raw(1), date: date(piece) })
+    }
+
+    if piece.raw(0) == "BLI" {
+      if is_real { notices[notices.size - 1].lines.push(lines[dealt]) }
+      dealt += 1
+    }
+  }
+
+  notices
+}
+
+// R17 and R18. Returns the state of a return, and the notice that last changed it.
+fn follow(key: [Text], notices: [Notice]) -> (Text, Notice) {
+  var waiting = notices.filter(notice => notice.key == key), state = "new", cause = copy waiting[0]
+  while not waiting.is_empty() {
+    var earliest = 0
+    for at, other in waiting {
+      if other.date < waiting[earliest].date { earliest = at }
+    }
+
+    notice = waiting.remove(earliest)
+    next = match (notice.purpose[..], state[..]) {
+      ("00", "new" | "cancelled") | ("05", _) | ("07", "new") => "open"
+      ("00", "open") if last_six(notice) == last_six(cause) => continue
+      ("01", _) => "cancelled"
+      ("07", _) | (_, "unclear") => continue
+      else => "unclear"
+    }
+
+    state = next
+    cause = notice
+  }
+
+  (state, cause)
+}
+
+fn last_six(notice: Notice) -> List<Text> { notice.lines.map(line => shown(line)[4..].join("\t")) }
+
+fn keys(notices: [Notice]) -> List<List<Text>> {
+  var found = List<List<Text>>()
+  for notice in notices {
+    if not found.has(notice.key) { found.push(notice.key) }
+  }
+
+  found
+}
+
+fn status(notices: [Notice]) -> List<Line> {
+  keys(notices).map(key => {
+    dates = notices.filter(notice => notice.key == key).map(notice => notice.date).sorted()
+    ["{key[1].trim_end()}", key[2], follow(key, notices).0, dates[dates.size - 1], "{dates.size}"]
   })
 }

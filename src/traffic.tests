@@ -1,0 +1,65 @@
+// Builds valid inputs from generated notices. There are few values, so that notices often share a
+// return, a date or their items.
+import ./samples { with_sets }
+
+// What stands in the header from ISA05 to the start of ISA06.
+pub table Sender  | text: Str {
+  usual           | "*ZZ*SHOP"
+  other_qualifier | "*01*SHOP"
+  other_name      | "*ZZ*MART"
+}
+
+pub table Purpose | text: Str {
+  original        | "00"
+  replacement     | "05"
+  cancellation    | "01"
+  duplicate       | "07"
+  other           | "04"
+}
+
+pub table Day | text: Str {
+  early       | "20231231"
+  middle      | "20240130"
+  late        | "20240201"
+}
+
+pub table Goods | text: Str {
+  no_items      | "RDR*RT~"
+  one           | "RDR*RT~BLI*UP*1*2~"
+  one_respelled | "BLI*UP*1*02.0*EA~N1*ST~RDR*RT~"
+  two           | "RDR*RT~BLI*UP*1*2~BLI*VN*2*.5*LB~RDR*SC*DM~"
+  two_swapped   | "RDR*RT~BLI*VN*2*.5*LB~RDR*SC*DM~BLI*UP*1*2~"
+}
+
+pub data Sent {
+  sender: Sender,
+  is_test: Bool,
+  is_second_return: Bool,
+  purpose: Purpose,
+  day: Day,
+  goods: Goods,
+}
+
+pub fn Sent.reference(self) -> Str {
+  if @is_second_return { "R1 " } else { "R1" }
+}
+
+fn Sent.body(self) -> Text {
+  "BGN*{@purpose.text}*{@reference()}*{@day.text}~{@goods.text}"
+}
+
+// Neighbors share an interchange where they can.
+pub fn write(notices: [Sent]) -> Text {
+  var input = ""
+  for index, run in notices.chunks_by(sent => (sent.sender, sent.is_test)) {
+    bodies = run.map(sent => sent.body())
+    input.add(
+      with_sets(bodies.map(body => body[..]))
+        .replace("*ZZ*SHOP", run[0].sender.text)
+        .replace("*P*>", if run[0].is_test { "*T*>" } else { "*P*>" })
+        .replace("000000001", index.zero_pad(9))
+    )
+  }
+
+  input
+}
