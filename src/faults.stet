@@ -15,6 +15,7 @@ pub table Kind     | code: Str {
   duplicate        | "duplicate"
   missing_segment  | "missing-segment"
   no_disposition   | "no-disposition"
+  unclear          | "unclear"
 }
 
 // A broken rule, and the number of the segment that broke it, counting from 1 across the input.

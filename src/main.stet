@@ -1,4 +1,4 @@
-// x12returns [--totals] [FILE]
+// x12returns [--open] [--totals] [FILE]
 // x12returns --status [FILE]
 //
 // Lists or totals the returned items in an X12 180 file, or says where each return stands. This is
@@ -19,7 +19,7 @@ import ./tracking
 const max_input_bytes = 67_108_864
 
 // What's printed.
-type View = items | totals | status
+type View = items | totals | open_items | status
 
 // With no `file`, the input is standard input.
 data Options { view: View, file: Path? }
@@ -35,11 +35,16 @@ table Refusal | code: Str    | exit_code: u8 {
 // This doesn't use std/cli, which accepts --help and --, and refuses an empty FILE. The spec has
 // other answers for all three.
 fn read_options() -> Options {
-  var wants_totals = false, wants_status = false, operand: system.Setting? = none
+  var wants_open = false
+  var wants_totals = false
+  var wants_status = false
+  var operand: system.Setting? = none
   for argument in Env.args() {
     is_operand = argument == "-" or not argument.starts_with("-")
     if is_operand and operand is none {
       operand = argument
+    } else if argument == "--open" and not wants_open {
+      wants_open = true
     } else if argument == "--totals" and not wants_totals {
       wants_totals = true
     } else if argument == "--status" and not wants_status {
@@ -49,15 +54,16 @@ fn read_options() -> Options {
     }
   }
 
-  view = view_for(wants_totals, wants_status) else fail Refusal.usage
+  view = view_for(wants_open, wants_totals, wants_status) else fail Refusal.usage
   Options { view, file: path_of(operand else "-") }
 }
 
-table view_for(wants_totals: Bool, wants_status: Bool) -> View? {
-  false | false => :items
-  true  | false => :totals
-  false | true  => :status
-  _     | true  => none
+table view_for(wants_open: Bool, wants_totals: Bool, wants_status: Bool) -> View? {
+  false | false | false => :items
+  false | true  | false => :totals
+  true  | false | false => :open_items
+  false | false | true  => :status
+  _     | _     | _     => none
 }
 
 // Returns none for standard input.
@@ -127,7 +133,7 @@ fn run() {
         :totals => last totals.rows returned rows
           and output.are_totals(rows, inputs.entries(input))
           and io.printed() == output.summary(rows)
-        :status => true
+        :open_items | :status => true
       }
   }
 
@@ -149,6 +155,7 @@ fn run() {
   match options.view {
     :items => print_items(contents.items)
     :totals => print_totals(totals.rows(contents.items))
+    :open_items => print_items(tracking.open_items(contents))
     :status => print_returns(tracking.returns(contents))
   }
 }

@@ -147,6 +147,42 @@ test "the given examples of --status" with scenarios {
   })
 }
 
+test "the given examples of --open" with scenarios {
+  of_week = "SHOP\tRMA3\t00\t2024-01-15\tUP\t333\t2\tEA\tRT\t\n"
+    + "SHOP\tRMA3\t00\t2024-01-15\tVN\tAB-2\t1.5\tLB\tSC\t\n"
+    + "SHOP\tRMA1\t05\t2024-01-16\tUP\t111\t8\tEA\tRT\tDM\n"
+  repeats = with_sets([
+    "BGN*05*A*20240120~RDR*CR~BLI*UP*1*3~",
+    "BGN*00*A*20240115~RDR*RT~BLI*UP*1*9~",
+    "BGN*00*B*20240115~RDR*RT*DM~BLI*UP*2*2~",
+    "BGN*00*B*20240116~N1*ST*DEPOT~BLI*UP*2*02.0*EA~RDR*RT*DM~",
+    "BGN*00*C*20240115~RDR*RT~BLI*UP*3*1~",
+    "BGN*01*C*20240115~",
+    "BGN*00*C*20240115~RDR*RT~BLI*UP*3*6~",
+    "BGN*07*D*20240115~RDR*RT~BLI*UP*4*4~",
+    "BGN*07*A*20240121~RDR*RT~BLI*UP*1*9~",
+  ])
+  others = with_sets(["BGN*01*A*20240125~"]).replace("*ZZ*SHOP", "*01*SHOP")
+    + with_sets(["BGN*01*B*20240125~"]).replace("SHOP", "MART")
+  of_repeats = "SHOP\tA\t05\t2024-01-20\tUP\t1\t3\tEA\tCR\t\n"
+    + "SHOP\tB\t00\t2024-01-15\tUP\t2\t2\tEA\tRT\tDM\n"
+    + "SHOP\tC\t00\t2024-01-15\tUP\t3\t6\tEA\tRT\t\n"
+    + "SHOP\tD\t07\t2024-01-15\tUP\t4\t4\tEA\tRT\t\n"
+  with_tool(() => {
+    scenarios.write_file("week.edi", week)
+    expect run_command("week.edi --open") == CommandResult { stdout: of_week }
+    expect run_command("--open", input: repeats + others) == CommandResult { stdout: of_repeats }
+    expect run_command("--open", input: muddle) == refusal(1, "unclear at segment 19")
+  })
+}
+
+test "the lowest segment is reported, whichever unclear return came first" with scenarios {
+  input = with_sets([bgn, "BGN*04*R2*20240116~", "BGN*04*R1*20240115~"])
+  with_tool(() => {
+    expect run_command("--open", input: input) == refusal(1, "unclear at segment 7")
+  })
+}
+
 test "a test gives a return no line, no place in the order, no date and no count" with scenarios {
   tests = as_test(with_sets(["BGN*00*B*20250101~", "BGN*00*C*20250101~"]))
   input = tests + later_sets(2, ["BGN*00*A*20240115~", "BGN*00*B*20240115~"])

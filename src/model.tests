@@ -10,7 +10,7 @@ type Piece { number: Int, parts: List<List<u8>>, component: u8 }
 // The ten fields of an item's line, with the quantity in thousandths.
 type Line = List<Text>
 
-pub const all_options: List<Text> = ["", "--totals", "--status"]
+pub const all_options: List<Text> = ["", "--totals", "--open", "--status"]
 
 // Returns what the program should print, given one of `all_options`.
 pub fn output(input: [u8], options: Str) -> Text {
@@ -20,6 +20,7 @@ pub fn output(input: [u8], options: Str) -> Text {
   rows = match options {
     "" => lines.map(line => shown(line))
     "--totals" => total(lines)
+    "--open" => open_lines(read_notices(pieces, lines)).map(line => shown(line))
     "--status" => status(read_notices(pieces, lines))
     else => panic("these options aren't modeled")
   }
@@ -327,4 +328,17 @@ fn status(notices: [Notice]) -> List<Line> {
     dates = notices.filter(notice => notice.key == key).map(notice => notice.date).sorted()
     ["{key[1].trim_end()}", key[2], follow(key, notices).0, dates[dates.size - 1], "{dates.size}"]
   })
+}
+
+// R19, and then the lines that are still expected.
+fn open_lines(notices: [Notice]) -> List<Line> {
+  var lines = List<Line>()
+  for notice in notices {
+    (state, cause) = follow(notice.key, notices)
+    if cause.number != notice.number { continue }
+    insist(state != "unclear", "unclear", notice.number)
+    if state == "open" { lines.extend(notice.lines) }
+  }
+
+  lines
 }

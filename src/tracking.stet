@@ -1,5 +1,6 @@
 // Works out where each return stands after all of its notices (R16 to R19).
 import time
+import ./faults { Fault }
 import ./items { Code, Contents, Item, Notice, Transaction }
 
 const original = Code("00")
@@ -28,6 +29,27 @@ pub fn returns(contents: Contents) -> List<Return> {
       notices: history.size,
     }
   })
+}
+
+// Returns the items of the returns that end open, in input order. Fails if any ends unclear.
+pub fn open_items(take contents: Contents) -> List<Item> {
+  current = current_notices(returns(contents))
+  (take contents.items).into_filtered(item => current.has(item.notice.segment))
+}
+
+// Returns the BGN numbers of the notices whose items are still expected.
+fn current_notices(found: [Return]) -> Set<Size> {
+  var current = Set<Size>(), unclear = List<Size>()
+  for each_return in found {
+    match each_return.state {
+      :open(set) => _ = current.add(set.notice.segment)
+      :cancelled => {}
+      :unclear(segment) => unclear.push(segment)
+    }
+  }
+
+  if unclear.min() is some(segment) { fail Fault { kind: :unclear, segment } }
+  current
 }
 
 fn by_return(sets: [Transaction]) -> Map<ReturnKey, List<Transaction>> {

@@ -1,5 +1,7 @@
+import ./lines
 import ./reader
 import ./samples { with_sets }
+import ./traffic { Sent }
 
 // A notice for return R1, on a day in January 2024. Its BGN is followed by `rest`.
 fn notice(purpose: Str, day: Int, rest: Str = "") -> Text {
@@ -87,4 +89,36 @@ test "a return is its exact ISA05, ISA06 and BGN02, and a test belongs to none" 
   expect verdict(opened + cancelled.replace(from, to)) == "open 0, cancelled"
   expect verdict(opened + cancelled.replace("DEPOT", "OTHER")) == "cancelled"
   expect verdict(opened + cancelled.replace("*P*>", "*T*>")) == "open 0"
+}
+
+// Returns the status line of MART's return R1, and the lines of its items if it's open.
+fn standing(notices: [Sent]) -> List<Text> {
+  input = traffic.write(notices)
+  contents = reader.read(input)
+  all = returns(contents)
+  found = all.first_where(
+    one_return => one_return.sender == "MART" and one_return.reference == "R1"
+  ) else return []
+  var printed: List<Text> = [lines.of_return(found)]
+  if found.state is :open(set) {
+    printed.append(contents.items_of(set).map(item => lines.of_item(item)))
+  }
+
+  printed
+}
+
+test "P8: other returns' notices and tests leave a return as it is" (
+  first: Sent,
+  pairs: List<(Sent, Sent)>,
+) {
+  var own = List<Sent>(), mixed = List<Sent>()
+  for (mine, other) in [(first, first)] + pairs {
+    own.push(Sent { ..mine, sender: :other_name, is_test: false, is_second_return: false })
+    mixed.push(own[own.size - 1])
+    if other.sender is not :other_name or other.is_test or other.is_second_return {
+      mixed.push(other)
+    }
+  }
+
+  expect not standing(own).is_empty() and standing(mixed) == standing(own)
 }
