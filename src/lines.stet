@@ -21,7 +21,9 @@ pub fn of_row(row: Row) -> Text {
 
   category = row.category
   sum = quantities.format(row.total.sum)
-  "{category.purpose}\t{category.disposition}\t{category.unit}\t{row.total.count}\t{sum}\n"
+  var line = if category.purpose is some(purpose) { "{purpose}\t" } else { "" }
+  line.add("{category.disposition}\t{category.unit}\t{row.total.count}\t{sum}\n")
+  line
 }
 
 pub fn of_return(found: Return) -> Text {

@@ -19,7 +19,7 @@ import ./tracking
 const max_input_bytes = 67_108_864
 
 // What's printed.
-type View = items | totals | open_items | status
+type View = items | totals | open_items | open_totals | status
 
 // With no `file`, the input is standard input.
 data Options { view: View, file: Path? }
@@ -62,8 +62,9 @@ table view_for(wants_open: Bool, wants_totals: Bool, wants_status: Bool) -> View
   false | false | false => :items
   false | true  | false => :totals
   true  | false | false => :open_items
+  true  | true  | false => :open_totals
   false | false | true  => :status
-  _     | _     | _     => none
+  _     | _     | true  => none
 }
 
 // Returns none for standard input.
@@ -131,9 +132,9 @@ fn run() {
       and match options.view {
         :items => io.printed() == output.listing(inputs.entries(input))
         :totals => last totals.rows returned rows
-          and output.are_totals(rows, inputs.entries(input))
+          and output.are_totals(rows, inputs.entries(input), :apart)
           and io.printed() == output.summary(rows)
-        :open_items | :status => true
+        :open_items | :open_totals | :status => true
       }
   }
 
@@ -154,8 +155,9 @@ fn run() {
   contents = reader.read(input)
   match options.view {
     :items => print_items(contents.items)
-    :totals => print_totals(totals.rows(contents.items))
+    :totals => print_totals(totals.rows(contents.items, :apart))
     :open_items => print_items(tracking.open_items(contents))
+    :open_totals => print_totals(totals.rows(tracking.open_items(contents), :together))
     :status => print_returns(tracking.returns(contents))
   }
 }

@@ -176,6 +176,50 @@ test "the given examples of --open" with scenarios {
   })
 }
 
+test "the given examples of --open --totals" with scenarios {
+  faulty =
+    with_sets(["BGN*04*R1*20240115~"]) + as_test(later_sets(2, ["BGN*00*R2*20240115~BLI*UP*1*1~"]))
+  stdout = "RT\tEA\t2\t10\nSC\tLB\t1\t1.5\n"
+  with_tool(() => {
+    expect run_command("--totals --open", input: week) == CommandResult { stdout }
+    expect run_command("--open --totals", input: muddle) == refusal(1, "unclear at segment 19")
+    expect run_command("--open --totals", input: faulty)
+      == refusal(1, "no-disposition at segment 12")
+  })
+}
+
+test "open totals sort by disposition and then unit, whatever the purpose" with scenarios {
+  input = with_sets([
+    "BGN*00*A*20240115~RDR*aa~BLI*UP*1*1~BLI*UP*1*2*LB~RDR*ZZ~",
+    "BGN*07*B*20240115~RDR*ZZ~BLI*UP*1*.5*LB~BLI*UP*1*4~",
+  ])
+  stdout = "ZZ\tEA\t1\t4\nZZ\tLB\t2\t2.5\naa\tEA\t1\t1\n"
+  with_tool(() => {
+    expect run_command("--open --totals", input: input) == CommandResult { stdout }
+  })
+}
+
+test "options come in any order and only once, and --status goes with no other" with scenarios {
+  var words = List<Str>()
+  for _ in 0..each(1..=3) { words.push(each("--open", "--totals", "--status")) }
+  expected = match words.sorted().join(" ") {
+    "--open" => CommandResult { stdout: example_items }
+    "--totals" => CommandResult { stdout: "00\tRT\tEA\t1\t2\n00\tSC\tLB\t1\t1.5\n" }
+    "--open --totals" => CommandResult { stdout: "RT\tEA\t1\t2\nSC\tLB\t1\t1.5\n" }
+    "--status" => CommandResult { stdout: "SHOP\tRMA1\topen\t2024-01-15\t1\n" }
+    else => refusal(2, "usage")
+  }
+
+  at = each(0..=words.size)
+  with_tool(() => {
+    for file in ["a.edi", "absent.edi", "''"] {
+      is_missing = file != "a.edi" and expected.exit_code == 0
+      expect run_command((words[..at] + [file] + words[at..]).join(" "))
+        == if is_missing { refusal(3, "not-found") } else { expected }
+    }
+  })
+}
+
 test "the lowest segment is reported, whichever unclear return came first" with scenarios {
   input = with_sets([bgn, "BGN*04*R2*20240116~", "BGN*04*R1*20240115~"])
   with_tool(() => {

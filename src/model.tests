@@ -10,7 +10,7 @@ type Piece { number: Int, parts: List<List<u8>>, component: u8 }
 // The ten fields of an item's line, with the quantity in thousandths.
 type Line = List<Text>
 
-pub const all_options: List<Text> = ["", "--totals", "--open", "--status"]
+pub const all_options: List<Text> = ["", "--totals", "--open", "--open --totals", "--status"]
 
 // Returns what the program should print, given one of `all_options`.
 pub fn output(input: [u8], options: Str) -> Text {
@@ -19,8 +19,9 @@ pub fn output(input: [u8], options: Str) -> Text {
   lines = read_lines(pieces)
   rows = match options {
     "" => lines.map(line => shown(line))
-    "--totals" => total(lines)
+    "--totals" => total(lines, [2, 8, 7])
     "--open" => open_lines(read_notices(pieces, lines)).map(line => shown(line))
+    "--open --totals" => total(open_lines(read_notices(pieces, lines)), [8, 7])
     "--status" => status(read_notices(pieces, lines))
     else => panic("these options aren't modeled")
   }
@@ -253,13 +254,14 @@ fn decimal(thousandths: Str) -> Text {
   text.trim_suffix(".")
 }
 
-fn category(line: Line) -> List<Text> { [line[2], line[8], line[7]] }
+fn category(line: Line, fields: [Int]) -> List<Text> { fields.map(field => line[field]) }
 
-fn total(lines: [Line]) -> List<Line> {
-  var categories = lines.map(line => category(line)).sorted()
+// `fields` is the positions of those that tell one row from another.
+fn total(lines: [Line], fields: [Int]) -> List<Line> {
+  var categories = lines.map(line => category(line, fields)).sorted()
   categories.dedup()
   categories.map(wanted => {
-    members = lines.filter(line => category(line) == wanted)
+    members = lines.filter(line => category(line, fields) == wanted)
     wanted + ["{members.size}", decimal("{members.sum(line => value(line[6]))}")]
   })
 }

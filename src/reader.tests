@@ -8,7 +8,7 @@ import ./totals
 // Returns both of the program's outputs.
 fn outputs(input: [u8]) -> (List<Text>, List<Text>) {
   items = read(input).items
-  (items.map(item => lines.of_item(item)), totals.rows(items).map(row => lines.of_row(row)))
+  (items.map(item => lines.of_item(item)), totals.rows(items, :apart).map(row => lines.of_row(row)))
 }
 
 fn is_refused(input: [u8]) -> Bool {

@@ -1,5 +1,5 @@
 // What the spec says is printed.
-import ../totals { Row }
+import ../totals { Purposes, Row }
 import ./numerals
 import ./returns { Entry }
 
@@ -22,9 +22,11 @@ pub spec fn item_line(entry: Entry) -> [u8] {
 }
 
 // P3, from the input's own text: each row has the count and the sum of just its entries, every
-// entry has a row, and the rows are in strict byte order, so that none has two.
-pub spec fn are_totals(rows: [Row], entries: [Entry]) -> Bool {
+// entry has a row, and the rows are in strict byte order, so that none has two. A row has a
+// purpose just when the purposes are kept apart.
+pub spec fn are_totals(rows: [Row], entries: [Entry], purposes: Purposes) -> Bool {
   (every row in rows { is_total(row, entries) })
+    and (every row in rows { (row.category.purpose is none) == (purposes is :together) })
     and (every entry in entries {
       any row in rows { belongs(entry, row) }
     })
@@ -40,11 +42,18 @@ pub spec fn is_total(row: Row, entries: [Entry]) -> Bool {
 }
 
 pub spec fn belongs(entry: Entry, row: Row) -> Bool {
-  (entry.purpose, entry.disposition, entry.unit) == codes(row)
+  (purpose, disposition, unit) = codes(row)
+  (purpose.is_empty() or entry.purpose == purpose)
+    and entry.disposition == disposition
+    and entry.unit == unit
 }
 
 spec fn codes(row: Row) -> ([u8], [u8], [u8]) {
-  (row.category.purpose.bytes(), row.category.disposition.bytes(), row.category.unit.bytes())
+  (
+    row.category.purpose?.bytes() else [],
+    row.category.disposition.bytes(),
+    row.category.unit.bytes(),
+  )
 }
 
 // Every code has two bytes, so joining them keeps their order.
@@ -58,13 +67,12 @@ pub spec fn summary(rows: [Row]) -> [u8] { rows.flat_map(row => row_line(row)) }
 pub spec fn row_line(row: Row) -> [u8] {
   opaque
   (purpose, disposition, unit) = codes(row)
-  line([
-    purpose,
-    disposition,
-    unit,
-    signed_decimal(row.total.count),
-    numerals.written(row.total.sum),
-  ])
+  (count, sum) = (signed_decimal(row.total.count), numerals.written(row.total.sum))
+  if purpose.is_empty() {
+    line([disposition, unit, count, sum])
+  } else {
+    line([purpose, disposition, unit, count, sum])
+  }
 }
 
 spec fn line(fields: [[u8]]) -> [u8] { fields.join("\t") + "\n" }
