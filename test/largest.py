@@ -3,6 +3,7 @@
 import hashlib
 import itertools
 import os
+import random
 import subprocess
 import time
 
@@ -59,6 +60,7 @@ most_items = one_set(BGN + b"RDR*RT~" + b"BLI*UP*1*1~" * 6_100_000)
 line = b"SHOP\tR\t00\t2024-01-15\tUP\t1\t1\tEA\tRT\t\n"
 expect("the most items", most_items, ["in.edi"], [line * 10_000] * 610)
 expect("their totals", most_items, ["--totals"], [b"00\tRT\tEA\t6100000\t6100000\n"])
+expect("all of them open", most_items, ["--open"], [line * 10_000] * 610)
 for operand in ["in.edi", "-"]:
     expect("a byte too many", most_items, [operand], error=b"error: too-large\n", size=LIMIT + 1)
 
@@ -75,7 +77,7 @@ codes = [bytes(pair) for pair in itertools.product(characters, repeat=2)]
 every_unit = b"".join(b"BLI*UP*1*1*%s~" % unit for unit in reversed(codes))
 dispositions = codes[:565]
 sets = [
-    transaction(BGN + b"RDR*%s~" % disposition + every_unit, control)
+    transaction(b"BGN*00*%d*20240115~RDR*%s~" % (control, disposition) + every_unit, control)
     for control, disposition in enumerate(reversed(dispositions))
 ]
 rows = (
@@ -83,6 +85,11 @@ rows = (
     for disposition in dispositions
 )
 expect("the most rows", interchange([group(sets)]), ["--totals"], rows)
+rows = (
+    b"".join(b"%s\t%s\t1\t1\n" % (disposition, unit) for unit in codes)
+    for disposition in dispositions
+)
+expect("the most open rows", interchange([group(sets)]), ["--open", "--totals"], rows)
 
 expect("the most segments", one_set(BGN + b"N1~" * 22_369_000), [])
 expect("the longest segment", one_set(BGN + b"RDR" + b"*" * (LIMIT - 300) + b"~"), [])
@@ -92,3 +99,31 @@ expect("the most sets", interchange([group([transaction(BGN, n) for n in range(1
 expect("the most groups", interchange([group([empty], n) for n in range(870_000)]), [])
 interchanges = b"".join(interchange([group([empty])], n) for n in range(355_000))
 expect("the most interchanges", interchanges, [])
+
+
+def notices(bodies):
+    return interchange([group([transaction(body, n) for n, body in enumerate(bodies)])])
+
+
+names = (bytes(name) for size in [1, 2, 3, 4] for name in itertools.product(characters, repeat=size))
+references = list(itertools.islice(names, 1_410_000))
+most_returns = notices(b"BGN*00*%s*20240115~" % reference for reference in references)
+lines = (b"SHOP\t%s\topen\t2024-01-15\t1\n" % reference for reference in references)
+expect("the most returns", most_returns, ["--status"], lines)
+expect("all of them open, and empty", most_returns, ["--open"])
+all_unclear = most_returns.replace(b"BGN*00*", b"BGN*04*")
+expect("all of them unclear", all_unclear, ["--open"], error=b"error: unclear at segment 4\n")
+
+# Every notice but the earliest is a resend, and they come in no order.
+years = random.Random(1).choices(range(2, 10_000), k=1_080_000)
+years[500_000] = 1
+resends = notices(b"BGN*00*R*%04d0115~RDR*RT~BLI*UP*1*1~" % year for year in years)
+expect("one return", resends, ["--status"], [b"SHOP\tR\topen\t9999-01-15\t1080000\n"])
+expect("its one item", resends, ["--open"], [line.replace(b"2024", b"0001")])
+
+# Neither a copy nor a short original may cost as much as the long notice that's open.
+long = BGN + b"RDR*RT~" + b"BLI*UP*1*1~" * 3_000_000
+copies = notices([long] + [BGN.replace(b"*00*", b"*07*")] * 770_000)
+expect("many copies", copies, ["--open", "--totals"], [b"RT\tEA\t3000000\t3000000\n"])
+disputes = notices([long] + [BGN] * 770_000)
+expect("many disputes", disputes, ["--open"], error=b"error: unclear at segment 3000008\n")
