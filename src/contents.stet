@@ -18,6 +18,12 @@ const default_unit = Code("EA")
 // What an ISA says of the notices under it.
 type Origin { qualifier: Code, sender: Str, is_test: Bool }
 
+spec fn Origin.is_from(self, isa: Piece) -> Bool {
+  @qualifier.bytes() == isa.element(5)
+    and @sender == isa.element(6).trim_end_chars(" ")
+    and @is_test == (isa.element(15) == "T")
+}
+
 // What a BLI says, and its segment's number.
 type ItemLine { segment: Int, qualifier: Code, product: Str, quantity: Thousandths, unit: Code }
 
@@ -39,6 +45,10 @@ pub fn read(input: [u8]) -> Contents {
     result.items.map(item => item.entry()) == returns.entries(all, all.size)
   }
 
+  claim if succeeds {
+    result.headings() == returns.headings(all, all.size) and result.is_indexed()
+  }
+
   claim if fails fault { returns.is_first_fault(fault, all) }
 
   proof reconciled_is_in_order(whole)
@@ -46,7 +56,11 @@ pub fn read(input: [u8]) -> Contents {
   while rest.next() is some(segment) {
     invariant rest.whole == whole and rest.last_id() is :isa | :gs | :se | :ge | :iea
     invariant returns.is_sound_before(all, rest.last_number) and lists(found, all, rest.last_number)
-    invariant if rest.last_number > 0 { origin?.sender == returns.sender(all, rest.last_number) }
+    invariant has_sets(found, all, rest.last_number)
+    invariant if rest.last_number > 0 {
+      origin is some(known) and known.is_from(all[latest(all, rest.last_number, :isa)])
+    }
+
     decreases all.size - rest.last_number
 
     if segment.id is :isa { origin = read_origin(segment) }
@@ -64,7 +78,7 @@ fn read_set(origin: Origin, edit rest: Segments, edit found: Contents) {
   spec start = (old rest).last_number
   proved require is_in_order(rest.whole) and rest.last_id() is :st
   proved require returns.is_sound_before(all, start) and lists(found, all, start)
-  proved require origin.sender == returns.sender(all, start)
+  proved require has_sets(found, all, start) and origin.is_from(all[latest(all, start, :isa)])
   claim rest.whole == old rest.whole
   claim if fails fault { returns.is_found_at(fault, all, rest.last_number - 1) }
   claim if succeeds {
@@ -74,6 +88,8 @@ fn read_set(origin: Origin, edit rest: Segments, edit found: Contents) {
       and lists(found, all, rest.last_number)
       and latest(all, rest.last_number, :isa) == latest(all, start, :isa)
   }
+
+  claim if succeeds { has_sets(found, all, rest.last_number) }
 
   first = next_in_set(edit rest)
   if first.id is not :bgn { fail first.fault(:missing_segment) }
@@ -99,15 +115,26 @@ fn read_set(origin: Origin, edit rest: Segments, edit found: Contents) {
     invariant latest(all, at, :isa) == latest(all, start, :isa)
     invariant latest(all, at, :st) == start - 1 and latest(all, at, :bgn) == start
     invariant not returns.ends_item_without_disposition(all, at)
+    invariant returns.headings(all, at) == returns.headings(all, start + 1)
+    invariant found.sets == (old found).sets and extends(found.items, (old found).items, start + 1)
     decreases all.size - rest.last_number
 
     line = read_item_line(boundary)
     (own, next_boundary) = read_to_boundary(edit rest)
     found.items.push(complete_item(notice, line, own, defaults))
+
+    // These keep the search for the invariant's proof short.
+    prove found.items[found.items.size - 1].entry() == returns.entry_at(all, at)
+    prove returns.entries(all, next_boundary.number - 1)
+      == returns.entries(all, at) + [returns.entry_at(all, at)]
+
     boundary = next_boundary
   }
 
   found.sets.push(Transaction { notice, start: first_item, end: found.items.size })
+  spec set = found.sets[found.sets.size - 1]
+  prove set.heading() == returns.heading_at(all, start)
+  proof stays_indexed(old found, found, set, start, rest.last_number)
 }
 
 // Reads up to the next BLI or SE. Returns what the RDR on the way said, and that BLI or SE. It
@@ -214,7 +241,8 @@ fn complete_item(
 }
 
 fn read_origin(isa: Segment) -> Origin {
-  claim result.sender == isa.piece().element(6).trim_end_chars(" ")
+  proved require isa.id is :isa
+  claim result.is_from(isa.piece())
 
   Origin {
     qualifier: Code(header_text(isa, 5)),

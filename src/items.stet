@@ -1,7 +1,7 @@
 // What a valid input holds.
 import time
 import ./quantities { Thousandths }
-import ./rules/returns { Entry }
+import ./rules/returns { Entry, Heading }
 
 // Two ASCII characters, such as EA. Codes compare in byte order.
 pub data Code { first: Ascii, second: Ascii }
@@ -49,11 +49,47 @@ pub data Transaction { notice: Frozen<Notice>, start: Size, end: Size }
 // Both lists are in input order.
 pub data Contents { sets: List<Transaction> = [], items: List<Item> = [] }
 
-pub fn Contents.items_of(self, set: Transaction) -> [Item] { @items[set.start..set.end] }
+// No two sets share a BGN, and each spans just its own items.
+pub spec fn Contents.is_indexed(self) -> Bool {
+  (every set in @sets { set.spans_its_own(@items) })
+    and (every later in 0..@sets.size {
+      every earlier in 0..later { @sets[earlier].notice.segment < @sets[later].notice.segment }
+    })
+}
 
-// What claims compare with the spec.
+pub spec fn Transaction.spans_its_own(self, items: [Item]) -> Bool {
+  @start <= @end <= items.size
+    and (every at in 0..items.size {
+      (@start <= at < @end) == (items[at].notice.segment == @notice.segment)
+    })
+}
+
+pub fn Contents.items_of(self, set: Transaction) -> [Item] {
+  proved require set.start <= set.end <= @items.size
+
+  @items[set.start..set.end]
+}
+
+// These four are what claims compare with the spec.
+pub spec fn Contents.headings(self) -> [Heading] { @sets.map(set => set.heading()) }
+
+pub spec fn Contents.entries(self) -> [Entry] { @items.map(item => item.entry()) }
+
+pub spec fn Transaction.heading(self) -> Heading {
+  Heading {
+    segment: @notice.segment,
+    sender_qualifier: @notice.sender_qualifier.bytes(),
+    sender: @notice.sender,
+    is_test: @notice.is_test,
+    reference: @notice.reference,
+    purpose: @notice.purpose.bytes(),
+    date: date_number(@notice.date),
+  }
+}
+
 pub spec fn Item.entry(self) -> Entry {
   Entry {
+    notice: @notice.segment,
     sender: @notice.sender,
     reference: @notice.reference,
     purpose: @notice.purpose.bytes(),

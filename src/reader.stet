@@ -15,10 +15,15 @@ pub fn read(input: [u8]) -> Contents {
   claim never panics
   claim terminates
 
-  // It accepts every valid input and no other, and returns just that input's items, in order.
+  // It accepts every valid input and no other, and returns just that input's sets and items, in
+  // order.
   claim succeeds == inputs.is_valid(input)
   claim if succeeds {
     result.items.map(item => item.entry()) == inputs.entries(input)
+  }
+
+  claim if succeeds {
+    result.headings() == inputs.headings(input) and result.is_indexed()
   }
 
   claim (fails EmptyInput) == inputs.is_empty(input)

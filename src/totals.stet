@@ -68,12 +68,14 @@ pub fn rows(items: [Item], purposes: Purposes) -> List<Row> {
 
 fn by_category(items: [Item], purposes: Purposes) -> Map<Category, Total> {
   claim every item in items { result.has(category_of(item, purposes)) }
+  claim every category, _ in result { (category.purpose is none) == (purposes is :together) }
   claim every category, total in result { is_total_of(total, category, items) }
   claim never panics
 
   var totals = Map<Category, Total>()
   for at, item in items {
     invariant every earlier in items[..at] { totals.has(category_of(earlier, purposes)) }
+    invariant every category, _ in totals { (category.purpose is none) == (purposes is :together) }
     invariant every category, total in totals { is_total_of(total, category, items[..at]) }
     invariant every _, total in totals { total.count <= at and total.sum <= at * 999_999_999_999 }
 

@@ -26,10 +26,41 @@ spec fn lists(found: Contents, all: [Piece], end: Int) -> Bool {
   0 <= end <= all.size and found.items.map(item => item.entry()) == returns.entries(all, end)
 }
 
+// `found` has the sets whose BGNs are before `end`.
+spec fn has_sets(found: Contents, all: [Piece], end: Int) -> Bool {
+  0 <= end <= all.size
+    and found.headings() == returns.headings(all, end)
+    and is_indexed_before(found, end)
+}
+
+spec fn is_indexed_before(found: Contents, end: Int) -> Bool {
+  opaque
+  found.is_indexed()
+    and (every set in found.sets { set.notice.segment <= end })
+    and (every item in found.items { item.notice.segment <= end })
+}
+
+// `items` is `earlier`, followed by those of the notice at `segment`.
+spec fn extends(items: [Item], earlier: [Item], segment: Int) -> Bool {
+  earlier.size <= items.size
+    and (every at in 0..items.size {
+      items[at].notice.segment
+        == if at < earlier.size { earlier[at].notice.segment } else { segment }
+    })
+}
+
+proof fn stays_indexed(before: Contents, after: Contents, set: Transaction, start: Int, end: Int) {
+  require is_indexed_before(before, start), set.notice.segment == start + 1 <= end
+  require after.sets == before.sets + [set], extends(after.items, before.items, start + 1)
+  require set.start == before.items.size, set.end == after.items.size
+  claim is_indexed_before(after, end)
+}
+
 // The segments in `start..end` begin no item, set or interchange.
 spec fn begins_nothing(all: [Piece], start: Int, end: Int) -> Bool {
   0 <= start <= end <= all.size
     and returns.entries(all, end) == returns.entries(all, start)
+    and returns.headings(all, end) == returns.headings(all, start)
     and latest(all, end, :isa) == latest(all, start, :isa)
     and latest(all, end, :st) == latest(all, start, :st)
     and latest(all, end, :bgn) == latest(all, start, :bgn)

@@ -10,6 +10,7 @@ proof fn totals_the_entries(row: Row, items: [Item]) {
 }
 
 proof fn sorts_as_bytes(earlier: Row, later: Row) {
+  require (earlier.category.purpose is none) == (later.category.purpose is none)
   claim if bytes_of(earlier.category) < bytes_of(later.category) {
     output.sort_key(earlier).less(output.sort_key(later))
   }

@@ -1,7 +1,7 @@
 // What the spec makes of a whole input, by putting its three passes together (R1).
 import ../faults { Fault }
 import ./nesting
-import ./returns { Entry }
+import ./returns { Entry, Heading }
 import ./splitting
 
 pub spec fn is_valid(input: [u8]) -> Bool {
@@ -22,6 +22,12 @@ pub spec fn is_empty(input: [u8]) -> Bool {
 pub spec fn entries(input: [u8]) -> [Entry] {
   all = splitting.split(input, none).pieces
   returns.entries(all, all.size)
+}
+
+// The notices of a valid input, tests included.
+pub spec fn headings(input: [u8]) -> [Heading] {
+  all = splitting.split(input, none).pieces
+  returns.headings(all, all.size)
 }
 
 // It's the first fault of the earliest pass that has one.

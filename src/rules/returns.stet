@@ -11,6 +11,7 @@ import ./splitting { Piece, latest }
 
 // An item's ten fields. The date is the number YYYYMMDD, and the quantity is in thousandths.
 pub spec data Entry {
+  notice: Int,  // the number of its set's BGN, which isn't printed
   sender: List<u8>,
   reference: List<u8>,
   purpose: List<u8>,
@@ -36,6 +37,7 @@ pub spec fn entry_at(all: [Piece], at: Int) -> Entry {
 
   (bgn, bli) = (all[latest(all, at, :bgn)], all[at])
   Entry {
+    notice: latest(all, at, :bgn) + 1,
     sender: sender(all, at),
     reference: bgn.element(2),
     purpose: bgn.element(1),
@@ -46,6 +48,40 @@ pub spec fn entry_at(all: [Piece], at: Int) -> Entry {
     unit: if bli.element(4).is_empty() { "EA" } else { bli.element(4) },
     disposition: own_or_default(all, at, 1),
     reason: own_or_default(all, at, 2),
+  }
+}
+
+// What a BGN and its ISA say of a notice (R16). `segment` is the BGN's number.
+pub spec data Heading {
+  segment: Int,
+  sender_qualifier: List<u8>,
+  sender: List<u8>,
+  is_test: Bool,
+  reference: List<u8>,
+  purpose: List<u8>,
+  date: Int,
+}
+
+// A heading for each BGN before `end`, in order.
+pub spec fn headings(all: [Piece], end: Int) -> [Heading] {
+  require 0 <= end <= all.size
+
+  if end == 0 { return [] }
+  headings(all, end - 1) + if all[end - 1].id is :bgn { [heading_at(all, end - 1)] } else { [] }
+}
+
+pub spec fn heading_at(all: [Piece], at: Int) -> Heading {
+  require 0 <= at < all.size
+
+  (isa, bgn) = (all[latest(all, at, :isa)], all[at])
+  Heading {
+    segment: at + 1,
+    sender_qualifier: isa.element(5),
+    sender: sender(all, at),
+    is_test: isa.element(15) == "T",
+    reference: bgn.element(2),
+    purpose: bgn.element(1),
+    date: forms.number(bgn, 3),
   }
 }
 
