@@ -27,11 +27,13 @@ pub fn of_row(row: Row) -> Text {
 }
 
 pub fn of_return(found: Return) -> Text {
+  claim result == output.status_line(found.status())
+
   state = match found.state {
     :open(_) => "open"
     :cancelled => "cancelled"
     :unclear(_) => "unclear"
   }
 
-  "{found.sender}\t{found.reference}\t{state}\t{found.latest}\t{found.notices}\n"
+  "{found.key.sender}\t{found.key.reference}\t{state}\t{found.latest}\t{found.notices}\n"
 }

@@ -11,6 +11,7 @@ import ./faults { EmptyInput, Fault }
 import ./items { Item }
 import ./lines
 import ./reader
+import ./rules/histories
 import ./rules/inputs
 import ./rules/output
 import ./totals
@@ -110,6 +111,10 @@ fn print_totals(rows: [totals.Row]) {
 }
 
 fn print_returns(returns: [tracking.Return]) {
+  claim if succeeds {
+    io.printed() == output.overview(returns.map(found => found.status()))
+  }
+
   io.with_stdout(add => for found in returns { add(lines.of_return(found)) })
 }
 
@@ -134,13 +139,26 @@ fn run() {
         :totals => last totals.rows returned rows
           and output.are_totals(rows, inputs.entries(input), :apart)
           and io.printed() == output.summary(rows)
-        :open_items | :open_totals | :status => true
+        :open_items => histories.are_clear(inputs.statuses(input))
+          and io.printed() == output.listing(inputs.open_entries(input))
+        :open_totals => histories.are_clear(inputs.statuses(input))
+          and last totals.rows returned rows
+          and output.are_totals(rows, inputs.open_entries(input), :together)
+          and io.printed() == output.summary(rows)
+        :status => io.printed() == output.overview(inputs.statuses(input))
       }
   }
 
   // An input is only refused for the spec's reason, and a refusal prints nothing.
   claim if fails Fault(fault) {
-    last read_input returned input and inputs.is_first_fault(fault, input)
+    last read_options returned options
+      and last read_input returned input
+      and if inputs.is_valid(input) {
+        options.view is :open_items | :open_totals
+          and histories.is_first_unclear(fault, inputs.statuses(input))
+      } else {
+        inputs.is_first_fault(fault, input)
+      }
   }
 
   claim if fails EmptyInput(_) { last read_input returned input and inputs.is_empty(input) }

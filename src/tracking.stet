@@ -1,7 +1,11 @@
 // Works out where each return stands after all of its notices (R16 to R19).
+part proofs/tracking
+
 import time
 import ./faults { Fault }
 import ./items { Code, Contents, Item, Notice, Transaction }
+import ./rules/histories { Key, Standing, Status }
+import ./rules/returns as sets_rules { Heading }
 
 const original = Code("00")
 const cancellation = Code("01")
@@ -12,35 +16,90 @@ const duplicate = Code("07")
 // so.
 pub type State = open(Transaction) | cancelled | unclear(segment: Size)
 
-pub data Return { sender: Str, reference: Str, state: State, latest: time.Date, notices: Size }
+pub data Return { key: ReturnKey, state: State, latest: time.Date, notices: Size }
 
 // ISA05, ISA06 and BGN02. ISA06 has a fixed width, so trimming it has made no two senders alike.
-type ReturnKey = (Code, Str, Str)
+pub data ReturnKey { sender_qualifier: Code, sender: Str, reference: Str }
+
+// These three are what claims compare with the spec.
+pub spec fn Return.status(self) -> Status {
+  Status {
+    key: @key.bytes(),
+    standing: @state.standing(),
+    latest: items.date_number(@latest),
+    notices: @notices,
+  }
+}
+
+pub spec fn ReturnKey.bytes(self) -> Key {
+  Key { sender_qualifier: @sender_qualifier.bytes(), sender: @sender, reference: @reference }
+}
+
+pub spec fn State.standing(self) -> Standing {
+  match self {
+    :open(set) => :open(set.notice.segment)
+    :cancelled => :cancelled
+    :unclear(segment) => :unclear(segment)
+  }
+}
 
 // Returns them in the order in which they first appear.
 pub fn returns(contents: Contents) -> List<Return> {
-  by_return(contents.sets).map((key, sets) => {
-    history = sets.sorted_by(set => (set.notice.date, set.notice.segment))
-    Return {
-      sender: key.1,
-      reference: key.2,
-      state: settle(history, contents),
-      latest: history[history.size - 1].notice.date,
-      notices: history.size,
-    }
-  })
+  proved require contents.is_indexed()
+  claim result.map(found => found.status())
+    == histories.statuses(contents.headings(), contents.entries())
+  claim never panics
+  claim terminates
+
+  by_return(contents.sets).map((key, sets) => follow(key, sets, contents))
 }
 
 // Returns the items of the returns that end open, in input order. Fails if any ends unclear.
 pub fn open_items(take contents: Contents) -> List<Item> {
+  spec headings = (old contents).headings()
+  spec entries = (old contents).entries()
+  proved require contents.is_indexed()
+  claim succeeds == histories.are_clear(histories.statuses(headings, entries))
+  claim if fails fault {
+    histories.is_first_unclear(fault, histories.statuses(headings, entries))
+  }
+
+  claim if succeeds {
+    result.map(item => item.entry()) == histories.open_entries(headings, entries)
+  }
+
+  claim never panics
+  claim terminates
+
   current = current_notices(returns(contents))
   (take contents.items).into_filtered(item => current.has(item.notice.segment))
 }
 
 // Returns the BGN numbers of the notices whose items are still expected.
 fn current_notices(found: [Return]) -> Set<Size> {
+  spec statuses = found.map(each_return => each_return.status())
+  claim succeeds == histories.are_clear(statuses)
+  claim if fails fault { histories.is_first_unclear(fault, statuses) }
+  claim if succeeds {
+    every segment: Size {
+      result.has(segment) == histories.is_current(segment, statuses)
+    }
+  }
+
   var current = Set<Size>(), unclear = List<Size>()
-  for each_return in found {
+  for at, each_return in found {
+    invariant every segment: Size {
+      current.has(segment) == any earlier in 0..at { statuses[earlier].standing == :open(segment) }
+    }
+
+    invariant every segment in unclear {
+      any earlier in 0..at { statuses[earlier].standing == :unclear(segment) }
+    }
+
+    invariant every earlier in 0..at {
+      if found[earlier].state is :unclear(segment) { unclear.has(segment) }
+    }
+
     match each_return.state {
       :open(set) => _ = current.add(set.notice.segment)
       :cancelled => {}
@@ -53,8 +112,17 @@ fn current_notices(found: [Return]) -> Set<Size> {
 }
 
 fn by_return(sets: [Transaction]) -> Map<ReturnKey, List<Transaction>> {
+  claim result.keys().map(key => key.bytes()) == histories.keys(headings_of(sets))
+  claim every key, group in result { is_group(group, key, sets) }
+
   var groups = Map<ReturnKey, List<Transaction>>()
-  for set in sets {
+  for at, set in sets {
+    invariant groups.keys().map(key => key.bytes()) == histories.keys(headings_of(sets[..at]))
+    invariant every key, group in groups { is_group(group, key, sets[..at]) }
+    invariant every earlier in sets[..at] {
+      earlier.notice.is_test or groups.has(key_of(earlier.notice))
+    }
+
     if not set.notice.is_test { groups.get_or_insert(key_of(set.notice), []).push(set) }
   }
 
@@ -62,17 +130,63 @@ fn by_return(sets: [Transaction]) -> Map<ReturnKey, List<Transaction>> {
 }
 
 fn key_of(notice: Notice) -> ReturnKey {
-  (notice.sender_qualifier, notice.sender, notice.reference)
+  ReturnKey {
+    sender_qualifier: notice.sender_qualifier,
+    sender: notice.sender,
+    reference: notice.reference,
+  }
+}
+
+// `sets` is one return's, in input order.
+fn follow(key: ReturnKey, sets: [Transaction], contents: Contents) -> Return {
+  from key
+  proved require contents.is_indexed() and is_group(sets, key, contents.sets)
+  claim result.status() == histories.status(key.bytes(), contents.headings(), contents.entries())
+
+  proof group_has_its_notices(sets, key, contents)
+  history = by_date(sets)
+  Return {
+    key,
+    state: settle(history, contents),
+    latest: history[history.size - 1].notice.date,
+    notices: history.size,
+  }
+}
+
+fn by_date(sets: [Transaction]) -> List<Transaction> {
+  proved require is_in_input_order(headings_of(sets))
+  claim headings_of(result) == histories.by_date(headings_of(sets))
+  claim is_permutation(result, sets) and result.size == sets.size
+  claim every set in result { set.heading().date <= result[result.size - 1].heading().date }
+
+  history = sets.sorted_by(set => (set.notice.date, set.notice.segment))
+  proof sorts_by_date(history, sets)
+  history
 }
 
 fn settle(history: [Transaction], contents: Contents) -> State {
+  proved require history.size > 0 and every set in history { set.spans_its_own(contents.items) }
+  claim result.standing() == histories.replay(headings_of(history), contents.entries())
+
   var state = apply(none, history[0], contents)
-  for set in history[1..] { state = apply(state, set, contents) }
+  for at in 1..history.size {
+    invariant state.standing() == histories.replay(headings_of(history)[..at], contents.entries())
+    invariant if state is :open(set) { set.spans_its_own(contents.items) }
+
+    state = apply(state, history[at], contents)
+  }
+
   state
 }
 
 // R17. A return that's new has no state yet.
 fn apply(before: State?, set: Transaction, contents: Contents) -> State {
+  proved require set.spans_its_own(contents.items)
+  proved require if before is some(:open(current)) { current.spans_its_own(contents.items) }
+  claim result.standing()
+    == histories.after(before?.standing() else :new, set.heading(), contents.entries())
+  claim if result is :open(current) { current.spans_its_own(contents.items) }
+
   purpose = set.notice.purpose
   if purpose == replacement { return :open(set) }
   if purpose == cancellation { return :cancelled }
@@ -80,17 +194,26 @@ fn apply(before: State?, set: Transaction, contents: Contents) -> State {
   match before {
     some(:unclear(segment)) => :unclear(segment)
     none | some(:cancelled) if purpose == original => :open(set)
-    some(:open(current))
-      if purpose == original and are_same(contents.items_of(current), contents.items_of(set)) =>
-        :open(current)
+    some(:open(current)) if purpose == original and are_same(current, set, contents) =>
+      :open(current)
     else => :unclear(set.notice.segment)
   }
 }
 
 // R18. The sizes come first, so that a short notice costs little however long the open one is.
-fn are_same(these: [Item], those: [Item]) -> Bool {
+fn are_same(one: Transaction, other: Transaction, contents: Contents) -> Bool {
+  proved require one.spans_its_own(contents.items) and other.spans_its_own(contents.items)
+  claim result == histories.are_same(one.notice.segment, other.notice.segment, contents.entries())
+
+  proof slices_its_entries(one, contents)
+  proof slices_its_entries(other, contents)
+  (these, those) = (contents.items_of(one), contents.items_of(other))
   if these.size != those.size { return false }
   for at, item in these {
+    invariant every earlier in 0..at {
+      histories.are_alike(these[earlier].entry(), those[earlier].entry())
+    }
+
     if details(item) != details(those[at]) { return false }
   }
 
@@ -98,6 +221,6 @@ fn are_same(these: [Item], those: [Item]) -> Bool {
 }
 
 // The last six fields of an item's line.
-fn details(item: Item) -> (Code, Str, Int, Code, Code, Str?) {
-  (item.qualifier, item.product, item.quantity, item.unit, item.disposition, item.reason)
+fn details(item: Item) -> (Code, Str, Int, Code, Code, Str) {
+  (item.qualifier, item.product, item.quantity, item.unit, item.disposition, item.reason else "")
 }

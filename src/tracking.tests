@@ -97,7 +97,7 @@ fn standing(notices: [Sent]) -> List<Text> {
   contents = reader.read(input)
   all = returns(contents)
   found = all.first_where(
-    one_return => one_return.sender == "MART" and one_return.reference == "R1"
+    one_return => one_return.key.sender == "MART" and one_return.key.reference == "R1"
   ) else return []
   var printed: List<Text> = [lines.of_return(found)]
   if found.state is :open(set) {

@@ -1,5 +1,6 @@
 // What the spec makes of a whole input, by putting its three passes together (R1).
 import ../faults { Fault }
+import ./histories { Status }
 import ./nesting
 import ./returns { Entry, Heading }
 import ./splitting
@@ -28,6 +29,16 @@ pub spec fn entries(input: [u8]) -> [Entry] {
 pub spec fn headings(input: [u8]) -> [Heading] {
   all = splitting.split(input, none).pieces
   returns.headings(all, all.size)
+}
+
+// Where each return of a valid input stands.
+pub spec fn statuses(input: [u8]) -> [Status] {
+  histories.statuses(headings(input), entries(input))
+}
+
+// The items of its open returns.
+pub spec fn open_entries(input: [u8]) -> [Entry] {
+  histories.open_entries(headings(input), entries(input))
 }
 
 // It's the first fault of the earliest pass that has one.

@@ -1,5 +1,6 @@
 // What the spec says is printed.
 import ../totals { Purposes, Row }
+import ./histories { Status }
 import ./numerals
 import ./returns { Entry }
 
@@ -73,6 +74,23 @@ pub spec fn row_line(row: Row) -> [u8] {
   } else {
     line([purpose, disposition, unit, count, sum])
   }
+}
+
+pub spec fn overview(statuses: [Status]) -> [u8] {
+  statuses.flat_map(status => status_line(status))
+}
+
+pub spec fn status_line(status: Status) -> [u8] {
+  opaque
+  word: [u8] = match status.standing {
+    :new => "new"  // No return ends so, since each has a notice.
+    :open(_) => "open"
+    :cancelled => "cancelled"
+    :unclear(_) => "unclear"
+  }
+
+  key = status.key
+  line([key.sender, key.reference, word, date(status.latest), signed_decimal(status.notices)])
 }
 
 spec fn line(fields: [[u8]]) -> [u8] { fields.join("\t") + "\n" }
