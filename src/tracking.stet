@@ -4,7 +4,7 @@ part proofs/tracking
 import time
 import ./faults { Fault }
 import ./items { Code, Contents, Item, Notice, Transaction }
-import ./rules/histories { Key, Standing, Status }
+import ./rules/histories { Key, Standing, Status, is_in_input_order, precedes }
 import ./rules/returns as sets_rules { Heading }
 
 const original = Code("00")

@@ -16,31 +16,13 @@ proof fn group_has_its_notices(group: [Transaction], key: ReturnKey, contents: C
   claim every set in group { set.spans_its_own(contents.items) }
 }
 
-spec fn is_in_input_order(notices: [Heading]) -> Bool {
-  notices.strictly_sorted((one, other) => one.segment < other.segment)
-}
-
-spec fn precedes(one: Heading, other: Heading) -> Bool {
-  one.date < other.date or (one.date == other.date and one.segment < other.segment)
-}
-
-proof fn by_date_sorts(notices: [Heading]) {
-  require is_in_input_order(notices)
-
-  spec sorted = histories.by_date(notices)
-  claim sorted.strictly_sorted((one, other) => precedes(one, other))
-  claim is_permutation(sorted, notices)
-
-  if notices.size > 0 { by_date_sorts(notices[..notices.size - 1]) }
-}
-
 proof fn sorts_by_date(history: [Transaction], sets: [Transaction]) {
   require is_in_input_order(headings_of(sets)), is_permutation(history, sets)
   require history.sorted((one, other) => precedes(one.heading(), other.heading()))
   claim headings_of(history) == histories.by_date(headings_of(sets))
 
   spec expected = histories.by_date(headings_of(sets))
-  by_date_sorts(headings_of(sets))
+  histories.by_date_sorts(headings_of(sets))
   permutation_map(history, sets, set => set.heading())
   prove is_permutation(headings_of(history), expected)
   permutation_sorted(headings_of(history), expected, (one, other) => precedes(one, other))

@@ -44,6 +44,24 @@ pub spec fn by_date(notices: [Heading]) -> [Heading] {
     + others.filter(other => other.date > notice.date)
 }
 
+pub spec fn is_in_input_order(notices: [Heading]) -> Bool {
+  notices.strictly_sorted((one, other) => one.segment < other.segment)
+}
+
+pub spec fn precedes(one: Heading, other: Heading) -> Bool {
+  one.date < other.date or (one.date == other.date and one.segment < other.segment)
+}
+
+pub proof fn by_date_sorts(notices: [Heading]) {
+  require is_in_input_order(notices)
+
+  spec sorted = by_date(notices)
+  claim sorted.strictly_sorted((one, other) => precedes(one, other))
+  claim is_permutation(sorted, notices)
+
+  if notices.size > 0 { by_date_sorts(notices[..notices.size - 1]) }
+}
+
 pub spec fn replay(history: [Heading], entries: [Entry]) -> Standing {
   notice = history.last() else return :new
   after(replay(history[..history.size - 1], entries), notice, entries)

@@ -1,0 +1,176 @@
+// What must never happen to a return (P7 and P8), put without the steps of R17. As in harms.stet,
+// these check the rules, since a mistake in them would otherwise be proved of the code too.
+import ./histories {
+  Key, by_date, is_in_input_order, items_of, key_of, notices_of, open_entries, precedes, replay,
+  status,
+}
+import ./returns { Entry, Heading }
+import ./splitting { Piece }
+
+// Any input's notices meet what the next four require.
+pub proof fn notices_come_in_order(all: [Piece], end: Int) {
+  require 0 <= end <= all.size
+  claim is_in_input_order(returns.headings(all, end))
+  claim every notice in returns.headings(all, end) { notice.segment <= end }
+
+  if end > 0 { notices_come_in_order(all, end - 1) }
+}
+
+// Staff never wait for an item that was replaced, cancelled or sent as a test.
+pub proof fn no_stale_item_is_listed(headings: [Heading], entries: [Entry], entry: Entry) {
+  require is_in_input_order(headings), open_entries(headings, entries).has(entry)
+  claim any source in headings { source.segment == entry.notice and stands(source, headings) }
+
+  prove every key in histories.keys(headings) {
+    if status(key, headings, entries).standing == :open(entry.notice) {
+      any source in headings { source.segment == entry.notice and stands(source, headings) }
+    }
+  } by {
+    opens_with_its_own(key, headings, entries, entry.notice)
+  }
+}
+
+// It's a real notice of goods, and nothing that follows it has replaced or cancelled its return.
+spec fn stands(source: Heading, headings: [Heading]) -> Bool {
+  not source.is_test
+    and announces(source)
+    and (every other in headings {
+      if not other.is_test and key_of(other) == key_of(source) and precedes(source, other) {
+        not overrides(other)
+      }
+    })
+}
+
+spec fn announces(notice: Heading) -> Bool {
+  notice.purpose == "00" or notice.purpose == "05" or notice.purpose == "07"
+}
+
+spec fn overrides(notice: Heading) -> Bool { notice.purpose == "05" or notice.purpose == "01" }
+
+// A resend or a copy is never listed beside the notice that it repeats.
+pub proof fn no_return_is_listed_twice(
+  headings: [Heading],
+  entries: [Entry],
+  one: Heading,
+  other: Heading,
+) {
+  require is_in_input_order(headings), headings.has(one), headings.has(other)
+  require key_of(one) == key_of(other)
+
+  spec listed = open_entries(headings, entries)
+  claim one == other
+    or items_of(one.segment, listed).is_empty()
+    or items_of(other.segment, listed).is_empty()
+
+  is_listed_by_its_own(headings, entries, one)
+  is_listed_by_its_own(headings, entries, other)
+}
+
+// An open return has all the items of one of its own notices listed, once each and in order.
+pub proof fn no_open_item_is_lost(headings: [Heading], entries: [Entry], key: Key, segment: Int) {
+  require is_in_input_order(headings), status(key, headings, entries).standing == :open(segment)
+  claim items_of(segment, open_entries(headings, entries)) == items_of(segment, entries)
+  claim any source in headings { source.segment == segment and key_of(source) == key }
+
+  opens_with_its_own(key, headings, entries, segment)
+  has_every_key(headings)
+  prove histories.keys(headings).has(key)
+  keeps_a_current_notice(segment, histories.statuses(headings, entries), entries)
+}
+
+// P8. Two inputs that agree on a return's own notices and their items agree on that return,
+// whatever else they hold.
+pub proof fn no_other_notice_matters(
+  key: Key,
+  headings: [Heading],
+  entries: [Entry],
+  other_headings: [Heading],
+  other_entries: [Entry],
+) {
+  require is_in_input_order(headings), notices_of(key, headings) == notices_of(key, other_headings)
+  require every own in notices_of(key, headings) {
+    items_of(own.segment, entries) == items_of(own.segment, other_entries)
+  }
+
+  claim status(key, headings, entries) == status(key, other_headings, other_entries)
+
+  histories.by_date_sorts(notices_of(key, headings))
+  replays_alike(by_date(notices_of(key, headings)), entries, other_entries)
+}
+
+// The rest of this file is only steps toward those.
+
+proof fn has_every_key(headings: [Heading]) {
+  claim every notice in headings {
+    notice.is_test or histories.keys(headings).has(key_of(notice))
+  }
+
+  if headings.size > 0 { has_every_key(headings[..headings.size - 1]) }
+}
+
+proof fn keeps_a_current_notice(segment: Int, all: [histories.Status], entries: [Entry]) {
+  require histories.is_current(segment, all)
+  claim items_of(segment, entries.filter(entry => histories.is_current(entry.notice, all)))
+    == items_of(segment, entries)
+
+  if entries.size > 0 {
+    keeps_a_current_notice(segment, all, entries[..entries.size - 1])
+  }
+}
+
+// The notice at `at` gave the items, and none after it in the history took them away.
+spec fn is_source(history: [Heading], at: Int, segment: Int) -> Bool {
+  0 <= at < history.size
+    and history[at].segment == segment
+    and announces(history[at])
+    and (every later in at + 1..history.size { not overrides(history[later]) })
+}
+
+proof fn has_a_source(history: [Heading], entries: [Entry]) {
+  claim if replay(history, entries) is :open(segment) {
+    any at in 0..history.size { is_source(history, at, segment) }
+  }
+
+  if history.size > 0 { has_a_source(history[..history.size - 1], entries) }
+}
+
+proof fn opens_with_its_own(key: Key, headings: [Heading], entries: [Entry], segment: Int) {
+  require is_in_input_order(headings), status(key, headings, entries).standing == :open(segment)
+  claim any source in headings {
+    source.segment == segment and key_of(source) == key and stands(source, headings)
+  }
+
+  spec history = by_date(notices_of(key, headings))
+  histories.by_date_sorts(notices_of(key, headings))
+  has_a_source(history, entries)
+  prove every at in 0..history.size {
+    if is_source(history, at, segment) {
+      headings.has(history[at]) and key_of(history[at]) == key and stands(history[at], headings)
+    }
+  }
+}
+
+proof fn is_listed_by_its_own(headings: [Heading], entries: [Entry], notice: Heading) {
+  require is_in_input_order(headings), headings.has(notice)
+  claim items_of(notice.segment, open_entries(headings, entries)).is_empty()
+    or status(key_of(notice), headings, entries).standing == :open(notice.segment)
+
+  prove every key in histories.keys(headings) {
+    if status(key, headings, entries).standing == :open(notice.segment) { key == key_of(notice) }
+  } by {
+    opens_with_its_own(key, headings, entries, notice.segment)
+  }
+}
+
+proof fn replays_alike(history: [Heading], entries: [Entry], other_entries: [Entry]) {
+  require every own in history {
+    items_of(own.segment, entries) == items_of(own.segment, other_entries)
+  }
+
+  claim replay(history, entries) == replay(history, other_entries)
+
+  if history.size > 0 {
+    replays_alike(history[..history.size - 1], entries, other_entries)
+    has_a_source(history[..history.size - 1], entries)
+  }
+}
