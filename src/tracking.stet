@@ -171,7 +171,6 @@ fn settle(history: [Transaction], contents: Contents) -> State {
   var state = apply(none, history[0], contents)
   for at in 1..history.size {
     invariant state.standing() == histories.replay(headings_of(history)[..at], contents.entries())
-    invariant if state is :open(set) { set.spans_its_own(contents.items) }
 
     state = apply(state, history[at], contents)
   }
@@ -210,10 +209,6 @@ fn are_same(one: Transaction, other: Transaction, contents: Contents) -> Bool {
   (these, those) = (contents.items_of(one), contents.items_of(other))
   if these.size != those.size { return false }
   for at, item in these {
-    invariant every earlier in 0..at {
-      histories.are_alike(these[earlier].entry(), those[earlier].entry())
-    }
-
     if details(item) != details(those[at]) { return false }
   }
 

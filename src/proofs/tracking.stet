@@ -23,8 +23,6 @@ proof fn sorts_by_date(history: [Transaction], sets: [Transaction]) {
 
   spec expected = histories.by_date(headings_of(sets))
   histories.by_date_sorts(headings_of(sets))
-  permutation_map(history, sets, set => set.heading())
-  prove is_permutation(headings_of(history), expected)
   permutation_sorted(headings_of(history), expected, (one, other) => precedes(one, other))
 }
 
@@ -37,7 +35,6 @@ proof fn slices_its_entries(set: Transaction, contents: Contents) {
   spec segment = set.notice.segment
   spec (earlier, own, later) =
     (entries[..set.start], entries[set.start..set.end], entries[set.end..])
-  prove entries == earlier + own + later
   filter_none(earlier, entry => entry.notice == segment)
   filter_all(own, entry => entry.notice == segment)
   filter_none(later, entry => entry.notice == segment)

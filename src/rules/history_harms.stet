@@ -62,6 +62,7 @@ pub proof fn no_return_is_listed_twice(
     or items_of(one.segment, listed).is_empty()
     or items_of(other.segment, listed).is_empty()
 
+  // If both were listed, their one return would be open with each of them.
   is_listed_by_its_own(headings, entries, one)
   is_listed_by_its_own(headings, entries, other)
 }
@@ -74,7 +75,6 @@ pub proof fn no_open_item_is_lost(headings: [Heading], entries: [Entry], key: Ke
 
   opens_with_its_own(key, headings, entries, segment)
   has_every_key(headings)
-  prove histories.keys(headings).has(key)
   keeps_a_current_notice(segment, histories.statuses(headings, entries), entries)
 }
 
