@@ -220,6 +220,17 @@ test "options come in any order and only once, and --status goes with no other" 
   })
 }
 
+test "P4: a return's notices match across interchanges that have other delimiters" with scenarios {
+  first = with_sets(["{bgn}RDR*RT~BLI*UP*1*2~"])
+  resend = later_sets(2, ["{bgn}RDR*RT~BLI*UP*1*2~"])
+  rewritten = resend.replace("*", "|").replace(">", ":").replace("~", "\n")
+  options = each("--open", "--open --totals", "--status")
+  with_tool(() => {
+    usual = run_command(options, input: first + resend)
+    expect usual.exit_code == 0 and run_command(options, input: first + rewritten) == usual
+  })
+}
+
 test "the lowest segment is reported, whichever unclear return came first" with scenarios {
   input = with_sets([bgn, "BGN*04*R2*20240116~", "BGN*04*R1*20240115~"])
   with_tool(() => {
