@@ -4,7 +4,8 @@ Lists the returned items in ANSI ASC X12 004010 transaction set 180 files. It fi
 in each header, and prints nothing until every envelope reconciles. SPEC.md has the rules and the
 failures, and NOTES.md has what was decided where it's silent.
 
-    x12returns [--totals] [FILE]
+    x12returns [--open] [--totals] [FILE]
+    x12returns --status [FILE]
 
 With no FILE, or `-`, it reads standard input. `stet build` builds it as tmp/main:
 
@@ -20,8 +21,32 @@ With no FILE, or `-`, it reads standard input. `stet build` builds it as tmp/mai
 An item's fields are sender, reference, purpose, date, product qualifier, product, quantity, unit,
 disposition and reason. A total's are purpose, disposition, unit, number of items and quantity.
 
-An input of the full 64 MiB takes up to about 2.5 seconds. The most items that fit take 400 MB of
-memory, and the most rows of totals take 730 MB.
+An input of the full 64 MiB takes up to about 2.5 seconds, with any options. The most items that fit
+take 400 MB of memory, the most returns 600 MB, and the most rows of totals 730 MB.
+
+## What is still coming back
+Senders replace, cancel and resend their notices, and send tests. The plain listing and `--totals`
+show all of these alike. `--open` and `--status` leave out the tests, and apply each return's
+notices by date (SPEC.md, R16 to R19).
+
+    $ tmp/main --open --totals test/sample.edi
+    RT	EA	1	2
+    SC	LB	1	1.5
+    $ tmp/main --status test/sample.edi
+    SHOP	RMA1	open	2024-01-15	1
+
+- `--open` lists the items of the returns that end open, with the usual ten fields.
+- `--open --totals` totals those items: disposition, unit, number of items and quantity.
+- `--status` has a line for each return: sender, reference, `open`, `cancelled` or `unclear`, its
+  latest date and its number of notices.
+
+A return is unclear after two originals that disagree, or a notice with an unknown purpose, until
+it's replaced or cancelled. If one ends so, `--open` fails with `error: unclear at segment N`, and
+`--status` shows which returns they are.
+
+**Only the notices in the input are seen.** A return that was cancelled in another file still shows
+as open, so join the files, as in `cat monday.edi tuesday.edi | tmp/main --open`. **Notices of one
+day go by input order,** so join them in the order in which they came.
 
 ## Proved
 src/rules/ restates SPEC.md's rules and output for the prover, and the program is proved against
@@ -40,8 +65,15 @@ that, for whatever bytes it reads. `stet prove --list-claims` lists the claims. 
 - **The totals are exact, from the input's digits to the printed ones.** There is one line for each
   purpose, disposition and unit present and no others, in byte order, with the count and the sum of
   exactly its items (P3). Nothing overflows or is rounded.
-- **No input within the size limit can crash or hang the three passes.** The four `panic` calls in
-  them can't be reached. No index or sum in the rest of the program's own code goes out of range.
+- **`--open` and `--status` are exact, byte for byte** (R16 to R19). `--open` lists just the items of
+  the returns that end open, in input order, and `--status` has the right line for each return, in
+  order of first appearance. A valid input is refused as `unclear` exactly when `--open` is given
+  and a return ends unclear, and at the right segment.
+- **`--open --totals` counts and sums exactly the lines of `--open`** (P9), with one line for each
+  disposition and unit, in byte order.
+- **No input within the size limit can crash or hang the three passes, or the working out of
+  returns.** The five `panic` calls in them can't be reached. No index or sum in the rest of the
+  program's own code goes out of range.
 - The delimiter check allows three bytes exactly when they all differ, none is a letter, digit or
   space, and neither separator is CR or LF (P1).
 - The trailer check accepts exactly when the counts and the control numbers both agree, and reports
@@ -51,6 +83,11 @@ The rules could be restated wrongly, so src/rules/harms.stet also proves, of an 
 that they let none of these through: a trailer that disagrees with its envelope; the loss of any one
 segment; an item that's dropped or repeated; an item with no disposition or a quantity of zero; and
 an item that takes another item's RDR or another set's.
+
+src/rules/history_harms.stet does the same for the rules about returns. No item is listed from a
+test, from a cancellation, or from a notice that a replacement or a cancellation follows. No return
+is listed from two notices, and an open one has all the items of one of its own listed once (P7). A
+return's status depends only on its own notices and their items (P8).
 
 ## Where the proofs stop
 These are only tested.
@@ -70,12 +107,17 @@ These are only tested.
 - Each rule has examples, and the whole program is compared with a plain model of the spec on valid
   inputs, damaged ones and arbitrary bytes (P6). The model, src/model.tests, shares no code with the
   program or with src/rules/, and has to stay that way, since it's what checks them both.
-- P4 and P5 are tried on generated inputs, and P4 with every allowed byte as each delimiter.
-- Command lines of up to three arguments are tried with every mix of six kinds of argument.
+- P4 and P5 are tried on generated inputs, and P4 with every allowed byte as each delimiter. With
+  `--open` and `--status`, P4 has one example.
+- Command lines of up to three arguments are tried with every mix of six kinds of argument, and
+  so is every mix of up to three options, with FILE in each place.
+- Every purpose is tried after every state. The model is also compared on generated notices that
+  share returns, dates and items, and P8 is tried with other notices mixed in among a return's.
 - Opening a file, reading it and reading standard input are each made to fail for every reason that
   should give `unreadable`.
 - The scripts in test/ run the built program on real files and pipes, and on inputs of the full
-  size with the most items, rows, segments and envelopes.
+  size with the most items, rows, segments, envelopes and returns, and with a million notices for
+  one return.
 
 ## Checked at run time
 - The program can read only the files and folders that its command line names, and can write no
