@@ -1,11 +1,16 @@
 # Notes
 
 ## Open questions about the spec
-None.
+- **May a segment or an interchange run on from one FILE into the next?** The files are "one input"
+  (R20), but only good files have to act as if joined (P10). As built it may not, because of rule 2
+  below, and so that a file that was cut short is blamed, and not the good one after it. A file that
+  ends inside a segment is `truncated`, one that ends inside an envelope is `unclosed` at its own
+  last segment, and one that doesn't start with an ISA is `no-header`. So the pieces of an
+  interchange that was divided among files still have to be joined and piped in.
 
 ## Rules that must always hold
 1. Nothing is printed unless the whole input is valid. A failure is one listed line on standard
-   error, whatever the bytes were.
+   error, whatever the bytes and the files' names were.
 2. A file that has lost a segment, or whose trailer disagrees with its envelope, is never accepted.
 3. The plain listing has every returned item once, in order. In any listing, an item has its own
    disposition and reason or else its own set's defaults, and never another item's or another set's.
@@ -18,12 +23,17 @@ None.
    never an item that was replaced, cancelled or sent as a test.
 8. No notice changes the state or items of any return but its own.
 9. `--open --totals` counts and sums exactly the lines of `--open`.
+10. Good files named together give the same standard output and exit code as they do joined and
+    piped in.
+11. With one FILE or none, the rules for several files change no answer, and no failure names a file.
 
 ## Other rules that a user would notice
 - Every argument that starts with `-`, apart from `-`, `--totals`, `--open` and `--status`, is an
   unknown option. That includes `--help` and `--`, so write `./-x` for a file named `-x`.
 - A FILE that is empty text, or whose path goes through something that isn't a folder, is
   `not-found`. A folder is `unreadable`, and so is a file that shrinks while it's read.
+- A good FILE that's named twice is read twice, and is `duplicate` the second time.
+- A line break in a FILE's name is written as `\x0a` or `\x0d` in a failure, to keep rule 1.
 - `unsupported` is found with its element, so a wrong GS01 is reported before a malformed GS06.
 - A second BGN or RDR has its elements checked before it is called a `duplicate`.
 - An RDR with no elements still counts as the one RDR of its item or set.
