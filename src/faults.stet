@@ -23,3 +23,8 @@ pub data Fault { kind: Kind, segment: Int }
 
 // The input has no segments at all, so there is none to blame.
 pub data EmptyInput {}
+
+// The same two, as they're reported. `file` is a position among the run's files, counting from 0,
+// and the fault's segment counts from 1 within that file.
+pub data FileFault { file: Size, fault: Fault }
+pub data EmptyFile { file: Size }

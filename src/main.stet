@@ -7,12 +7,15 @@ must only panic explicitly
 
 import io
 import system
-import ./faults { EmptyInput, Fault }
-import ./items { Item }
+import ./batches { Batch }
+import ./faults { EmptyFile, FileFault }
+import ./items { Contents, Item }
 import ./lines
+import ./numberings { Numbering }
 import ./reader
 import ./rules/histories
 import ./rules/inputs
+import ./rules/joining
 import ./rules/output
 import ./totals
 import ./tracking
@@ -118,6 +121,10 @@ fn print_returns(returns: [tracking.Return]) {
   io.with_stdout(add => for found in returns { add(lines.of_return(found)) })
 }
 
+fn open_items(take contents: Contents, numbering: Numbering) -> List<Item> {
+  tracking.open_items(contents) catch fault { fail numbering.locate(fault) }
+}
+
 fn run() {
   // The input is the one that the options name, and it's read only once.
   claim before read_input(file) { last read_options returned options and file == options.file }
@@ -150,18 +157,17 @@ fn run() {
   }
 
   // An input is only refused for the spec's reason, and a refusal prints nothing.
-  claim if fails Fault(fault) {
+  claim if fails FileFault(found) {
     last read_options returned options
       and last read_input returned input
-      and if inputs.is_valid(input) {
-        options.view is :open_items | :open_totals
-          and histories.is_first_unclear(fault, inputs.statuses(input))
+      and if joining.are_valid([input]) {
+        options.view is :open_items | :open_totals and joining.is_first_unclear(found, [input])
       } else {
-        inputs.is_first_fault(fault, input)
+        joining.is_first_fault(found, [input])
       }
   }
 
-  claim if fails EmptyInput(_) { last read_input returned input and inputs.is_empty(input) }
+  claim if fails EmptyFile(_) { last read_input returned input and inputs.is_empty(input) }
   claim if fails and not (fails io.Error) { io.with_stdout never called }
 
   // Nothing else can stop a valid input once it has been read, unless its output is lost.
@@ -169,13 +175,14 @@ fn run() {
   claim if fails io.Error(_) { io.with_stdout failed _ }
 
   options = read_options()
-  input = read_input(options.file)
-  contents = reader.read(input)
+  var batch = Batch()
+  batch.add(read_input(options.file))
+  (contents, numbering) = reader.read(batch)
   match options.view {
     :items => print_items(contents.items)
     :totals => print_totals(totals.rows(contents.items, :apart))
-    :open_items => print_items(tracking.open_items(contents))
-    :open_totals => print_totals(totals.rows(tracking.open_items(contents), :together))
+    :open_items => print_items(open_items(contents, numbering))
+    :open_totals => print_totals(totals.rows(open_items(contents, numbering), :together))
     :status => print_returns(tracking.returns(contents))
   }
 }
@@ -196,7 +203,7 @@ fn main() -> u8 {
   claim io.print_error.calls.size == if result == 0 { 0 } else { 1 }
   claim before io.print_error(message) {
     every run failed failure {
-      if failure is Fault(fault) {
+      if failure is FileFault { fault, .. } {
         message == "error: {fault.kind.code} at segment {fault.segment}"
       }
     }
@@ -205,8 +212,8 @@ fn main() -> u8 {
   run() catch failure {
     return match failure {
       Refusal(refusal) => report(refusal.exit_code, refusal.code)
-      EmptyInput(_) => report(1, "empty-input")
-      Fault(fault) => report(1, "{fault.kind.code} at segment {fault.segment}")
+      EmptyFile(_) => report(1, "empty-input")
+      FileFault { fault, .. } => report(1, "{fault.kind.code} at segment {fault.segment}")
       io.Error(_) => report(101, "unwritable")
     }
   }

@@ -4,7 +4,7 @@ import server/scenarios { CommandResult, main_host, run_command, start_command }
 import ./damage { Edit }
 import ./documents { Step, every_kind_of_step }
 import ./model
-import ./samples { bgn, gs, iea, isa, with_sets }
+import ./samples { bgn, gs, iea, isa, later_sets, with_sets }
 import ./traffic { Sent }
 
 const example = "{isa}{gs}ST*180*0001~BGN*00*RMA1*20240115~RDR*RT*DM~BLI*UP*111*2~"
@@ -104,11 +104,6 @@ test "every command line of up to three arguments reads the right input, or is r
   with_tool(() => {
     expect run_command(words.join(" "), input: input) == expected
   })
-}
-
-// Returns an interchange with this control number, to follow another.
-fn later_sets(control: Int, bodies: [Str]) -> Text {
-  with_sets(bodies).replace("000000001", control.zero_pad(9))
 }
 
 fn as_test(interchange: Str) -> Text { interchange.replace("*P*>", "*T*>") }

@@ -1,18 +1,20 @@
 import ./damage
 import ./documents { Step, Style, every_kind_of_step }
-import ./faults { EmptyInput, Fault }
+import ./faults { EmptyFile, FileFault }
 import ./lines
 import ./model
+import ./samples { batch_of, bgn, iea, later_sets, with_sets }
 import ./totals
 
 // Returns both of the program's outputs.
 fn outputs(input: [u8]) -> (List<Text>, List<Text>) {
-  items = read(input).items
+  batch = batch_of([input])
+  items = read(batch).0.items
   (items.map(item => lines.of_item(item)), totals.rows(items, :apart).map(row => lines.of_row(row)))
 }
 
 fn is_refused(input: [u8]) -> Bool {
-  _ = read(input) catch _ { return true }
+  _ = read(batch_of([input])) catch _ { return true }
   false
 }
 
@@ -74,8 +76,8 @@ fn expect_as_modeled(input: [u8]) {
   expected = model.output(input, "") catch rejected { rejected.message }
   actual = outputs(input).0.join("") catch failure {
     match failure {
-      Fault(fault) => "{fault.kind.code} at segment {fault.segment}"
-      EmptyInput(_) => "empty-input"
+      FileFault { fault, .. } => "{fault.kind.code} at segment {fault.segment}"
+      EmptyFile(_) => "empty-input"
     }
   }
 
@@ -121,4 +123,66 @@ test "an element of any text has no size limit" {
   (at, position) = each((1, 1), (1, 8), (2, 1))  // GS01, GS08 and ST01
   document[at][position].add("x".repeat(100_000))
   expect_as_modeled(documents.write(document))
+}
+
+// Returns the products, or else the fault's code, its segment and its file's position.
+fn verdict(files: [[u8]]) -> Text {
+  batch = batch_of(files)
+  (found, _) = read(batch) catch failure {
+    return match failure {
+      FileFault { file, fault } => "{fault.kind.code} {fault.segment} in {file}"
+      EmptyFile { file } => "empty-input in {file}"
+    }
+  }
+
+  found.items.map(item => item.product).join(" ")
+}
+
+// Each has nine segments, and the fifth is its BLI.
+const file_a = with_sets(["{bgn}BLI*UP*a*1~RDR*RT~"])
+const file_b = later_sets(2, ["{bgn}BLI*UP*b*1~RDR*RT~"])
+const file_c = later_sets(3, ["{bgn}BLI*UP*c*1~RDR*RT~"])
+
+test "files follow one another, and may not repeat an interchange" {
+  expect verdict([file_c + "\r\n", " " + file_a, file_b]) == "c a b"
+  expect verdict([file_a, file_b, file_c + file_a]) == "duplicate 10 in 2"
+}
+
+test "a segment is counted within its file, from the first to the last" {
+  expect verdict([file_a, file_b.replace("*00401*", "*00501*"), file_c]) == "unsupported 1 in 1"
+  expect verdict([file_a, file_b.replace("IEA*1", "IEA*2"), file_c]) == "count-mismatch 9 in 1"
+  expect verdict([file_a, file_b + "N1~", file_c]) == "bad-order 10 in 1"
+  expect verdict([file_a + file_b, file_c.replace("c*1", "c*X")]) == "bad-element 5 in 1"
+}
+
+test "each pass covers every file before the next begins" {
+  bad_item = file_a.replace("a*1", "a*X")
+  bad_count = file_b.replace("SE*5", "SE*4")
+  expect verdict([bad_item, file_b, file_c]) == "bad-element 5 in 0"
+  expect verdict([bad_item, bad_count, file_c]) == "count-mismatch 7 in 1"
+  expect verdict([bad_item, bad_count, file_c + "x~"]) == "bad-segment 10 in 2"
+}
+
+test "a blank file is found when splitting reaches it" {
+  blank = each("", " \r\n")
+  expect verdict([file_a, blank, "x"]) == "empty-input in 1"
+  expect verdict([file_a, "x", blank]) == "no-header 1 in 1"
+  expect verdict([file_a.replace(iea, ""), blank, blank]) == "empty-input in 1"
+}
+
+test "a file that was cut short is blamed, whatever follows it" {
+  kept = file_a[..each(3..file_a.size)]
+  whole = kept.count("~")
+  if kept.ends_with("~") {
+    expect verdict([file_b, kept]) == "unclosed {whole} in 1"
+    expect verdict([file_b, kept, file_c]) == "unclosed {whole} in 1"
+    expect verdict([kept, file_c.replace("SE*5", "SE*4")]) == "unclosed {whole} in 0"
+  } else {
+    expect verdict([file_b, kept, file_c]) == "truncated {whole + 1} in 1"
+  }
+}
+
+test "neither a segment nor an interchange runs on into the next file" {
+  expect verdict([file_a.trim_suffix("~"), "~"]) == "truncated 9 in 0"
+  expect verdict([file_a.trim_suffix(iea), iea]) == "no-header 1 in 1"
 }

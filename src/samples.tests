@@ -1,4 +1,5 @@
 // Pieces of input that the tests share.
+import ./batches { Batch }
 
 pub const isa = "ISA*00*          *00*          *ZZ*SHOP           *ZZ*DEPOT          *240115*1200*U*00401*000000001*0*P*>~"
 pub const gs = "GS*AN*SHOP*DEPOT*20240115*1200*1*X*004010~"
@@ -15,4 +16,15 @@ pub fn with_sets(bodies: [Str]) -> Text {
   }
 
   "{input}GE*{bodies.size}*1~{iea}"
+}
+
+// Returns an interchange with this control number, to follow another.
+pub fn later_sets(control: Int, bodies: [Str]) -> Text {
+  with_sets(bodies).replace("000000001", control.zero_pad(9))
+}
+
+pub fn batch_of(files: [[u8]]) -> Batch {
+  var batch = Batch()
+  for file in files { batch.add(file) }
+  batch
 }

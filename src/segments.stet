@@ -109,8 +109,8 @@ pub Segments is Iterator {
   }
 }
 
-// Fails unless the whole input splits into one or more segments.
-pub fn check(input: [u8]) {
+// Fails unless the whole input splits into one or more segments, and returns how many.
+pub fn check(input: [u8]) -> Size {
   spec whole = splitting.split(input, none)
   claim if whole.fault is some(kind) {
     fails Fault { kind: found, segment: number }
@@ -119,10 +119,12 @@ pub fn check(input: [u8]) {
   } else if whole.pieces.is_empty() {
     fails EmptyInput
   } else {
-    succeeds
+    succeeds and result == whole.pieces.size
   }
 
-  if Segments(input).count() == 0 { fail EmptyInput {} }
+  count = Segments(input).count()
+  if count == 0 { fail EmptyInput {} }
+  count
 }
 
 fn split_header(rest: [u8], number: Size) -> Segment {

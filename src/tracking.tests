@@ -1,6 +1,6 @@
 import ./lines
 import ./reader
-import ./samples { with_sets }
+import ./samples { batch_of, with_sets }
 import ./traffic { Sent }
 
 // A notice for return R1, on a day in January 2024. Its BGN is followed by `rest`.
@@ -13,7 +13,8 @@ const two = "BLI*UP*a*2~RDR*RT~"
 
 // Returns each return's state. An open or unclear one has its notice's position, counting from 0.
 fn verdict(input: Str) -> Text {
-  contents = reader.read(input)
+  batch = batch_of([input])
+  (contents, _) = reader.read(batch)
   segments = contents.sets.map(set => set.notice.segment)
   returns(contents)
     .map(found => match found.state {
@@ -94,7 +95,8 @@ test "a return is its exact ISA05, ISA06 and BGN02, and a test belongs to none" 
 // Returns the status line of MART's return R1, and the lines of its items if it's open.
 fn standing(notices: [Sent]) -> List<Text> {
   input = traffic.write(notices)
-  contents = reader.read(input)
+  batch = batch_of([input])
+  (contents, _) = reader.read(batch)
   all = returns(contents)
   found = all.first_where(
     one_return => one_return.key.sender == "MART" and one_return.key.reference == "R1"
