@@ -1,12 +1,11 @@
-// x12returns [--open] [--totals] [FILE]
-// x12returns --status [FILE]
+// x12returns [--open] [--totals] [FILE...]
+// x12returns --status [FILE...]
 //
-// Lists or totals the returned items in an X12 180 file, or says where each return stands. This is
+// Lists or totals the returned items in X12 180 files, or says where each return stands. This is
 // the only module that reads or writes.
 must only panic explicitly
 
 import io
-import system
 import ./batches { Batch }
 import ./faults { EmptyFile, FileFault }
 import ./items { Contents, Item }
@@ -25,16 +24,16 @@ const max_input_bytes = 67_108_864
 // What's printed.
 type View = items | totals | open_items | open_totals | status
 
-// With no `file`, the input is standard input.
-data Options { view: View, file: Path? }
+// A FILE, as the command line names it. Standard input has no path.
+data Source { name: Text, path: Path? }
 
-// The failures that come before the input is looked at.
-table Refusal | code: Str    | exit_code: u8 {
-  usage       | "usage"      | 2
-  not_found   | "not-found"  | 3
-  unreadable  | "unreadable" | 3
-  too_large   | "too-large"  | 1
-}
+data Options { view: View, sources: List<Source> } where sources.size > 0
+
+// The command line isn't one that the spec allows.
+data Usage {}
+
+// Why the input couldn't be read. `file` is a position among the sources.
+type Refusal = not_found(file: Size) | unreadable(file: Size) | too_large
 
 // This doesn't use std/cli, which accepts --help and --, and refuses an empty FILE. The spec has
 // other answers for all three.
@@ -42,11 +41,14 @@ fn read_options() -> Options {
   var wants_open = false
   var wants_totals = false
   var wants_status = false
-  var operand: system.Setting? = none
+  var wants_stdin = false
+  var sources = List<Source>()
   for argument in Env.args() {
-    is_operand = argument == "-" or not argument.starts_with("-")
-    if is_operand and operand is none {
-      operand = argument
+    if not argument.starts_with("-") {
+      sources.push(Source { name: "{argument}", path: "{argument}" })
+    } else if argument == "-" and not wants_stdin {
+      wants_stdin = true
+      sources.push(standard_input())
     } else if argument == "--open" and not wants_open {
       wants_open = true
     } else if argument == "--totals" and not wants_totals {
@@ -54,13 +56,16 @@ fn read_options() -> Options {
     } else if argument == "--status" and not wants_status {
       wants_status = true
     } else {
-      fail Refusal.usage
+      fail Usage {}
     }
   }
 
-  view = view_for(wants_open, wants_totals, wants_status) else fail Refusal.usage
-  Options { view, file: path_of(operand else "-") }
+  view = view_for(wants_open, wants_totals, wants_status) else fail Usage {}
+  if sources.is_empty() { sources.push(standard_input()) }
+  Options { view, sources }
 }
+
+fn standard_input() -> Source { Source { name: "-", path: none } }
 
 table view_for(wants_open: Bool, wants_totals: Bool, wants_status: Bool) -> View? {
   false | false | false => :items
@@ -71,17 +76,41 @@ table view_for(wants_open: Bool, wants_totals: Bool, wants_status: Bool) -> View
   _     | _     | true  => none
 }
 
-// Returns none for standard input.
-fn path_of(operand: system.Setting) -> Path? {
-  // No file has an empty name. Reading one would fail as an invalid path, and not as a missing one.
-  if operand.is_empty() { fail Refusal.not_found }
-  if operand == "-" { none } else { "{operand}" }
+fn read_input(sources: [Source]) -> Batch {
+  // It reads each file once, in order, and allows it what's left of the spec's limit.
+  claim before read_file(source, file, max_bytes) {
+    read_file never failed _
+      and file == read_file.calls.size
+      and sources.get(file) == source
+      and max_bytes == 67_108_864 - joining.joined(files_read()).size
+  }
+
+  claim never uses files except [read_file]
+  claim never uses Stdin except [read_file]
+  claim if succeeds {
+    result.files() == files_read() and result.file_count() == sources.size
+  }
+
+  claim if succeeds { result.bytes.size <= 67_108_864 }
+
+  // It stops at the first that's refused, and has no reason of its own to refuse one.
+  claim fails == (read_file failed _)
+  claim if fails refusal { read_file failed refusal }
+
+  var batch = Batch()
+  for file, source in sources {
+    batch.add(read_file(source, file, max_input_bytes - batch.bytes.size))
+  }
+
+  batch
 }
 
-fn read_input(file: Path?) -> List<u8> {
-  // It reads that file in one go, up to the spec's limit, and returns all that it read.
-  claim before io.reader_or_stdin(opened) { opened == file }
-  claim before io.Reader.read_all(_, max_bytes) { max_bytes == 67_108_864 }
+spec fn files_read() -> [[u8]] { read_file.calls.map(call => call.result else []) }
+
+fn read_file(source: Source, file: Size, max_bytes: Size) -> List<u8> {
+  // It reads that file in one go, up to the limit, and returns all that it read.
+  claim before io.reader_or_stdin(opened) { opened == source.path }
+  claim before io.Reader.read_all(_, limit) { limit == max_bytes }
   claim io.reader_or_stdin.calls.size == 1 and io.Reader.read_all.calls.size <= 1
   claim never uses files except [io.reader_or_stdin, io.Reader.read_all]
   claim never uses Stdin except [io.reader_or_stdin, io.Reader.read_all]
@@ -90,11 +119,12 @@ fn read_input(file: Path?) -> List<u8> {
   // It has no reason of its own to refuse an input.
   claim fails == (io.reader_or_stdin failed _ or io.Reader.read_all failed _)
 
-  io.reader_or_stdin(file).read_all(max_input_bytes) catch e {
+  io.reader_or_stdin(source.path).read_all(max_bytes) catch e {
     fail match e.reason {
-      :missing | :not_folder => Refusal.not_found
+      :missing | :not_folder => Refusal.not_found(file)
+      :invalid if source.name.is_empty() => Refusal.not_found(file)  // No file has an empty name.
       :too_large => Refusal.too_large
-      else => Refusal.unreadable
+      else => Refusal.unreadable(file)
     }
   }
 }
@@ -125,9 +155,9 @@ fn open_items(take contents: Contents, numbering: Numbering) -> List<Item> {
   tracking.open_items(contents) catch fault { fail numbering.locate(fault) }
 }
 
-fn run() {
+fn run(options: Options) {
   // The input is the one that the options name, and it's read only once.
-  claim before read_input(file) { last read_options returned options and file == options.file }
+  claim before read_input(sources) { sources == options.sources }
   claim read_input.calls.size <= 1
   claim never uses files except [read_input]
   claim never uses Stdin except [read_input]
@@ -136,47 +166,45 @@ fn run() {
   claim before io.with_stdout(_) { reader.read returned _ }
   claim never uses Stdout except [io.with_stdout]
 
-  // What's printed is just what the spec gives for the bytes that were read.
+  // What's printed is just what the spec gives for the bytes that were read, joined.
   claim if succeeds {
-    last read_options returned options
-      and last read_input returned input
-      and inputs.is_valid(input)
-      and match options.view {
-        :items => io.printed() == output.listing(inputs.entries(input))
-        :totals => last totals.rows returned rows
-          and output.are_totals(rows, inputs.entries(input), :apart)
-          and io.printed() == output.summary(rows)
-        :open_items => histories.are_clear(inputs.statuses(input))
-          and io.printed() == output.listing(inputs.open_entries(input))
-        :open_totals => histories.are_clear(inputs.statuses(input))
-          and last totals.rows returned rows
-          and output.are_totals(rows, inputs.open_entries(input), :together)
-          and io.printed() == output.summary(rows)
-        :status => io.printed() == output.overview(inputs.statuses(input))
-      }
+    last read_input returned batch and joining.are_valid(batch.files()) and match options.view {
+      :items => io.printed() == output.listing(inputs.entries(batch.bytes))
+      :totals => last totals.rows returned rows
+        and output.are_totals(rows, inputs.entries(batch.bytes), :apart)
+        and io.printed() == output.summary(rows)
+      :open_items => histories.are_clear(inputs.statuses(batch.bytes))
+        and io.printed() == output.listing(inputs.open_entries(batch.bytes))
+      :open_totals => histories.are_clear(inputs.statuses(batch.bytes))
+        and last totals.rows returned rows
+        and output.are_totals(rows, inputs.open_entries(batch.bytes), :together)
+        and io.printed() == output.summary(rows)
+      :status => io.printed() == output.overview(inputs.statuses(batch.bytes))
+    }
   }
 
   // An input is only refused for the spec's reason, and a refusal prints nothing.
   claim if fails FileFault(found) {
-    last read_options returned options
-      and last read_input returned input
-      and if joining.are_valid([input]) {
-        options.view is :open_items | :open_totals and joining.is_first_unclear(found, [input])
+    last read_input returned batch
+      and if joining.are_valid(batch.files()) {
+        options.view is :open_items | :open_totals
+          and joining.is_first_unclear(found, batch.files())
       } else {
-        joining.is_first_fault(found, [input])
+        joining.is_first_fault(found, batch.files())
       }
   }
 
-  claim if fails EmptyFile(_) { last read_input returned input and inputs.is_empty(input) }
+  claim if fails EmptyFile(empty) {
+    last read_input returned batch and joining.is_first_empty(empty.file, batch.files())
+  }
+
   claim if fails and not (fails io.Error) { io.with_stdout never called }
 
   // Nothing else can stop a valid input once it has been read, unless its output is lost.
-  claim if fails Refusal(_) { read_options failed _ or read_input failed _ }
+  claim if fails Refusal(_) { read_input failed _ }
   claim if fails io.Error(_) { io.with_stdout failed _ }
 
-  options = read_options()
-  var batch = Batch()
-  batch.add(read_input(options.file))
+  batch = read_input(options.sources)
   (contents, numbering) = reader.read(batch)
   match options.view {
     :items => print_items(contents.items)
@@ -187,33 +215,49 @@ fn run() {
   }
 }
 
+// Says which file a failure is in, if there are several. A line break in its name is escaped, so
+// that the failure is still one line.
+fn place(file: Size, sources: [Source]) -> Text {
+  if sources.size == 1 { return "" }
+  name = sources[file].name.replace("\n", `\x0a`).replace("\r", `\x0d`)
+  " in {name}"
+}
+
 fn report(exit_code: u8, message: Str) -> u8 {
   io.print_error("error: {message}")
   exit_code
 }
 
 fn main() -> u8 {
-  claim run.calls.size == 1 and (result == 0) == (run returned _)
+  claim before run(options) { last read_options returned given and options == given }
+  claim read_options.calls.size == 1 and run.calls.size == if read_options failed _ { 0 } else { 1 }
+  claim (result == 0) == (run returned _)
   claim never uses Stdout except [run]
   claim never uses Log except [io.print_error]
   claim never uses files except [run]
   claim never uses Stdin except [run]
 
-  // A failure is reported once, and a fault with its own code and segment.
+  // A failure is reported once, and a fault with its own code, segment and file.
   claim io.print_error.calls.size == if result == 0 { 0 } else { 1 }
   claim before io.print_error(message) {
-    every run failed failure {
-      if failure is FileFault { fault, .. } {
-        message == "error: {fault.kind.code} at segment {fault.segment}"
+    every run(options) failed failure {
+      if failure is FileFault { file, fault } {
+        message
+          == "error: {fault.kind.code} at segment {fault.segment}{place(file, options.sources)}"
       }
     }
   }
 
-  run() catch failure {
+  options = read_options() catch _ { return report(2, "usage") }
+  sources = options.sources
+  run(options) catch failure {
     return match failure {
-      Refusal(refusal) => report(refusal.exit_code, refusal.code)
-      EmptyFile(_) => report(1, "empty-input")
-      FileFault { fault, .. } => report(1, "{fault.kind.code} at segment {fault.segment}")
+      Refusal(:not_found(file)) => report(3, "not-found{place(file, sources)}")
+      Refusal(:unreadable(file)) => report(3, "unreadable{place(file, sources)}")
+      Refusal(:too_large) => report(1, "too-large")
+      EmptyFile { file } => report(1, "empty-input{place(file, sources)}")
+      FileFault { file, fault } =>
+        report(1, "{fault.kind.code} at segment {fault.segment}{place(file, sources)}")
       io.Error(_) => report(101, "unwritable")
     }
   }

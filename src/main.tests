@@ -91,13 +91,18 @@ test "every command line of up to three arguments reads the right input, or is r
 
   operands = words.filter(word => word != "--totals")
   options = words.size - operands.size
+  is_misused = options > 1 or words.has("-x") or words.count(word => word == "-") > 1
+  missing = operands.first_where(word => word is "absent.edi" | "''")
   expected = match (operands[..], options) {
+    _ if is_misused => refusal(2, "usage")
     ([] | ["-"], 0) => CommandResult { stdout: "SHOP\tR1\t00\t2024-01-15\tUP\t9\t7\tEA\tCR\t\n" }
     ([] | ["-"], 1) => CommandResult { stdout: "00\tCR\tEA\t1\t7\n" }
     (["a.edi"], 0) => CommandResult { stdout: example_items }
     (["a.edi"], 1) => CommandResult { stdout: "00\tRT\tEA\t1\t2\n00\tSC\tLB\t1\t1.5\n" }
-    (["absent.edi"] | ["''"], 0 | 1) => refusal(3, "not-found")
-    else => refusal(2, "usage")
+    (["absent.edi"] | ["''"], _) => refusal(3, "not-found")
+    _ if missing is some(name) => refusal(3, "not-found in {name.replace("''", "")}")
+    // a.edi and standard input have the same sender and control number.
+    else => refusal(1, "duplicate at segment 1 in {operands[1]}")
   }
 
   input = with_sets(["{bgn}BLI*UP*9*7~RDR*CR~"])
@@ -274,8 +279,8 @@ test "a late fault of an earlier pass comes first, and nothing is printed" with 
   })
 }
 
-test "an unknown option or a second FILE is a usage error, before any read" with scenarios {
-  arguments = each("--help", "-h", "--", "-5", "a.edi a.edi", "- -", "a.edi -", "absent.edi -x")
+test "an unknown option or a second - is a usage error, before any read" with scenarios {
+  arguments = each("--help", "-h", "--", "-5", "- -", "- absent.edi -", "absent.edi -x")
   with_tool(() => { expect run_command(arguments) == refusal(2, "usage") })
 }
 
@@ -299,18 +304,19 @@ test "any other failure to open or read is unreadable"
     with Fs, Disk, FileInfo, FileControl = FakeDisk.new(), Stdin = FakeStdin.new(example) {
   reason = each(FsError.all.filter(case => case is not :missing | :not_folder | :too_large))
   Fs.files["a.edi"] = example.bytes
-  expect read_input("a.edi") == example.bytes
+  file = Source { name: "a.edi", path: "a.edi" }
+  expect read_input([file]).bytes == example.bytes
 
   Disk.open.answer_next(:failed(reason))
-  expect read_input("a.edi") fails :unreadable
+  expect read_input([file]) fails :unreadable(0)
 
   Disk.read_at_yielding.answer_next(:failed(reason))
-  expect read_input("a.edi") fails :unreadable
+  expect read_input([file]) fails :unreadable(0)
 
   // The bytes that came before the failure mustn't pass for the whole input.
   Stdin.read_into.answer_next(:ok(1))
   Stdin.read_into.answer_next(:failed(reason))
-  expect read_input(none) fails :unreadable
+  expect read_input([standard_input()]) fails :unreadable(0)
 }
 
 test "a reader that goes away ends the tool with 141" with scenarios {
@@ -318,6 +324,86 @@ test "a reader that goes away ends the tool with 141" with scenarios {
     process = start_command("a.edi")
     process.close_output()
     expect process.wait_for_exit(1m) == 141
+  })
+}
+
+const monday = with_sets([
+  "BGN*00*R1*20240115~RDR*RT*DM~BLI*UP*111*10~",
+  "BGN*00*R2*20240115~RDR*RT~BLI*UP*222*5~",
+]) + "\r\n"
+
+const tuesday = later_sets(2, ["BGN*01*R1*20240116~", "BGN*00*R3*20240116~RDR*RT~BLI*VN*AB-2*1.5~"])
+  .replace("*", "|")
+  .replace(">", ":")
+  .replace("~", "\n")
+
+const wednesday = later_sets(3, ["BGN*00*R4*20240117~RDR*RT~BLI*UP*111*X~"])
+
+fn with_days(scene: fn()) {
+  with_tool(() => {
+    scenarios.write_file("mon.edi", monday)
+    scenarios.write_file("tue.edi", tuesday)
+    scenarios.write_file("wed.edi", wednesday)
+    scenarios.write_file("blank.edi", " \r\n")
+    scene()
+  })
+}
+
+test "the given examples of several files" with scenarios {
+  credit = later_sets(5, ["BGN*05*R1*20240115~RDR*CR~BLI*UP*111*3~"])
+  scrap = later_sets(6, ["BGN*05*R1*20240115~RDR*SC~BLI*UP*111*7~"])
+  r1 = "SHOP\tR1\t05\t2024-01-15\tUP\t111\t3\tEA\tCR\t\n"
+  r2 = "SHOP\tR2\t00\t2024-01-15\tUP\t222\t5\tEA\tRT\t\n"
+  r3 = "SHOP\tR3\t00\t2024-01-16\tVN\tAB-2\t1.5\tEA\tRT\t\n"
+  with_days(() => {
+    expect run_command("--open mon.edi tue.edi") == CommandResult { stdout: r2 + r3 }
+    expect run_command("mon.edi --totals - tue.edi", input: credit)
+      == CommandResult { stdout: "00\tRT\tEA\t3\t16.5\n05\tCR\tEA\t1\t3\n" }
+
+    scenarios.write_file("a.edi", credit)
+    scenarios.write_file("b.edi", scrap)
+    expect run_command("- b.edi a.edi --open", input: monday) == CommandResult { stdout: r2 + r1 }
+  })
+}
+
+test "the given examples of failures among several files" with scenarios {
+  with_days(() => {
+    scenarios.write_file("again.edi", monday)
+    expect run_command("mon.edi tue.edi wed.edi")
+      == refusal(1, "bad-element at segment 6 in wed.edi")
+    expect run_command("wed.edi blank.edi tue.edi") == refusal(1, "empty-input in blank.edi")
+    expect run_command("--status mon.edi tue.edi again.edi")
+      == refusal(1, "duplicate at segment 1 in again.edi")
+    expect run_command("--open wed.edi teu.edi mon.edi") == refusal(3, "not-found in teu.edi")
+    expect run_command("- mon.edi -", input: tuesday) == refusal(2, "usage")
+  })
+}
+
+test "the first file that can't be read stops the run, before any pass" with scenarios {
+  with_days(() => {
+    expect run_command("blank.edi folder absent.edi") == refusal(3, "unreadable in folder")
+    expect run_command("blank.edi absent.edi folder") == refusal(3, "not-found in absent.edi")
+    expect run_command("folder ''") == refusal(3, "unreadable in folder")
+  })
+}
+
+test "the unclear return that's reported is the first in input order, whatever its number"
+    with scenarios {
+  dispute = later_sets(4, ["BGN*00*R9*20240117~", "BGN*00*R2*20240117~"])
+  with_days(() => {
+    scenarios.write_file("odd.edi", later_sets(5, ["BGN*04*R1*20240116~"]))
+    expect run_command("--open mon.edi - odd.edi", input: dispute)
+      == refusal(1, "unclear at segment 7 in -")
+    expect run_command("--open --totals odd.edi - mon.edi", input: dispute)
+      == refusal(1, "unclear at segment 4 in odd.edi")
+  })
+}
+
+test "a failure names its file as it was given, and is still one line" with scenarios {
+  with_tool(() => {
+    expect run_command("a.edi ./folder/b.edi") == refusal(1, "empty-input in ./folder/b.edi")
+    expect run_command("a.edi 'café 1.edi'") == refusal(3, "not-found in café 1.edi")
+    expect run_command("a.edi 'x\r\ny'") == refusal(3, `not-found in x\x0d\x0ay`)
   })
 }
 
