@@ -407,13 +407,16 @@ test "a failure names its file as it was given, and is still one line" with scen
   })
 }
 
+fn modeled(files: [model.File], options: Str) -> CommandResult {
+  (CommandResult { stdout: model.output(files, options) }) catch rejected {
+    refusal(1, rejected.message)
+  }
+}
+
 fn expect_as_modeled(input: [u8]) {
   for options in model.all_options {
-    expected = (CommandResult { stdout: model.output(input, options) }) catch rejected {
-      refusal(1, rejected.message)
-    }
-
-    expect run_command(options, input: input) == expected
+    expect run_command(options, input: input)
+      == modeled([model.File { name: "-", bytes: input }], options)
   }
 }
 
@@ -462,4 +465,72 @@ test "P6: any bytes end as the model says" (bytes: List<u8>) with scenarios {
     expect_as_modeled(bytes)
     expect_as_modeled(concat([isa, bytes]))
   })
+}
+
+// The second file is standard input.
+fn expect_files_as_modeled(contents: [List<u8>]) {
+  var files = List<model.File>()
+  for at, bytes in contents {
+    name = if at == 1 { "-" } else { "{at}.edi" }
+    if at != 1 { scenarios.write_file(name, bytes) }
+    files.push(model.File { name, bytes })
+  }
+
+  names = files.map(file => file.name).join(" ")
+  for options in model.all_options {
+    expect run_command("{names} {options}", input: contents.get(1) else [])
+      == modeled(files, options)
+  }
+}
+
+// Returns a good file for each interchange.
+fn by_interchange(input: Str) -> List<List<u8>> {
+  input.split_text("ISA*").list()[1..].map(rest => concat(["ISA*", rest]))
+}
+
+test "P10: good files end as the model says, and as they do joined" (
+  first: Sent,
+  others: List<Sent>,
+  is_resent: Bool,
+) with scenarios {
+  var files = by_interchange(traffic.write([first] + others))
+  if is_resent { files.push(files[0]) }
+  with_tool(() => {
+    expect_files_as_modeled(files)
+
+    var names = "", joined = List<u8>()
+    for at, file in files {
+      scenarios.write_file("{at}.edi", file)
+      names.add(" {at}.edi")
+      joined.extend(file)
+    }
+
+    for options in model.all_options {
+      (named, piped) = (run_command(options + names), run_command(options, input: joined))
+      expect named.stdout == piped.stdout and named.exit_code == piped.exit_code
+    }
+  })
+}
+
+// A day's file: an interchange, an edit to it, and how many bytes are then lost from its end.
+data Day { control: u8, change: Edit?, mends_counts: Bool, lost: u8? }
+
+fn Day.bytes(self) -> List<u8> {
+  var document = documents.build(every_kind_of_step[..4])
+  document[0][13] = Int(@control).zero_pad(9)
+  document[document.size - 1][2] = Int(@control).zero_pad(9)
+  if @change is some(change) { damage.apply(edit document, change) }
+  if @mends_counts { damage.mend_counts(edit document) }
+  whole = documents.write(document)
+  whole[..whole.size - Int(@lost else 0) % whole.size]
+}
+
+test "P6: damaged files end as the model says" (days: [Day; 3]) with scenarios {
+  with_tool(() => expect_files_as_modeled(days.map(day => day.bytes())))
+}
+
+test "P6: an input that's divided at any byte ends as the model says" with scenarios {
+  whole = monday + tuesday
+  at = each(0..=whole.size)
+  with_tool(() => expect_files_as_modeled([whole.bytes[..at], whole.bytes[at..]]))
 }

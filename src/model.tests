@@ -4,8 +4,10 @@
 // What follows "error: ".
 pub data Rejected { message: Text }
 
-// parts[0] is the ID.
-type Piece { number: Int, parts: List<List<u8>>, component: u8 }
+pub data File { name: Text, bytes: List<u8> }
+
+// `place` is what follows "at segment " in a fault. parts[0] is the ID.
+type Piece { place: Text, parts: List<List<u8>>, component: u8, ends_file: Bool = false }
 
 // The ten fields of an item's line, with the quantity in thousandths.
 type Line = List<Text>
@@ -13,8 +15,12 @@ type Line = List<Text>
 pub const all_options: List<Text> = ["", "--totals", "--open", "--open --totals", "--status"]
 
 // Returns what the program should print, given one of `all_options`.
-pub fn output(input: [u8], options: Str) -> Text {
-  pieces = split(input)
+pub fn output(files: [File], options: Str) -> Text {
+  var pieces = List<Piece>()
+  for file in files {
+    pieces.append(split(file.bytes, if files.size > 1 { " in {file.name}" } else { "" }))
+  }
+
   check_envelopes(pieces)
   lines = read_lines(pieces)
   rows = match options {
@@ -31,8 +37,8 @@ pub fn output(input: [u8], options: Str) -> Text {
 
 fn shown(line: Line) -> Line { line[..6] + [decimal(line[6])] + line[7..] }
 
-fn insist(holds: Bool, code: Str, number: Int) {
-  if not holds { fail Rejected { message: "{code} at segment {number}" } }
+fn insist(holds: Bool, code: Str, place: Str) {
+  if not holds { fail Rejected { message: "{code} at segment {place}" } }
 }
 
 fn value(digits: Str) -> Int { digits.to_int() else panic("these are digits") }
@@ -41,37 +47,38 @@ fn is_digits(text: Str) -> Bool { text.bytes.all(byte => "0123456789".has(byte))
 
 fn is_capital(byte: u8) -> Bool { "ABCDEFGHIJKLMNOPQRSTUVWXYZ".has(byte) }
 
-// R2 to R5.
-fn split(input: [u8]) -> List<Piece> {
+// R2 to R5, for one file. `suffix` ends each of its failures.
+fn split(input: [u8], suffix: Str) -> List<Piece> {
   var pieces = List<Piece>(), at = 0, marks = List<u8>()
   loop {
     while at < input.size and " \r\n".has(input[at]) { at += 1 }
     if at == input.size { break }
 
-    number = pieces.size + 1
+    place = "{pieces.size + 1}{suffix}"
     is_header = input[at..].starts_with("ISA")
-    insist(is_header or number > 1, "no-header", number)
+    insist(is_header or pieces.size > 0, "no-header", place)
     var end = at
     if is_header {
       end += 105
-      insist(end < input.size, "truncated", number)
+      insist(end < input.size, "truncated", place)
       marks = [input[at + 3], input[at + 104], input[at + 105]]
-      insist(is_good_header(input[at..end], marks), "bad-header", number)
+      insist(is_good_header(input[at..end], marks), "bad-header", place)
     } else {
       while end < input.size and input[end] != marks[2] { end += 1 }
-      insist(end < input.size, "truncated", number)
+      insist(end < input.size, "truncated", place)
     }
 
     parts = input[at..end].split(marks[0]).map(part => copy part)
     id = parts[0]
-    insist(id.size is 2 | 3 and is_capital(id[0]), "bad-segment", number)
-    insist(id.all(byte => is_capital(byte) or byte.is_digit()), "bad-segment", number)
-    insist(input[at..end].all(byte => byte is 32..=126 or marks.has(byte)), "bad-segment", number)
-    pieces.push(Piece { number, parts, component: marks[1] })
+    insist(id.size is 2 | 3 and is_capital(id[0]), "bad-segment", place)
+    insist(id.all(byte => is_capital(byte) or byte.is_digit()), "bad-segment", place)
+    insist(input[at..end].all(byte => byte is 32..=126 or marks.has(byte)), "bad-segment", place)
+    pieces.push(Piece { place, parts, component: marks[1] })
     at = end + 1
   }
 
-  if pieces.is_empty() { fail Rejected { message: "empty-input" } }
+  if pieces.is_empty() { fail Rejected { message: "empty-input{suffix}" } }
+  pieces[pieces.size - 1].ends_file = true
   pieces
 }
 
@@ -93,7 +100,7 @@ fn Piece.raw(self, position: Int) -> Text {
   if position < @parts.size { @parts[position].utf8_lossy() } else { "" }
 }
 
-fn Piece.need(self, holds: Bool, code: Str) { insist(holds, code, @number) }
+fn Piece.need(self, holds: Bool, code: Str) { insist(holds, code, @place) }
 
 // R7. An optional element that's absent is "".
 fn Piece.text(
@@ -152,9 +159,9 @@ fn check_envelopes(pieces: [Piece]) {
       piece.need(depth == 3, "bad-order")
       stack[depth].count += 1
     }
-  }
 
-  insist(stack.size == 1, "unclosed", pieces.size)
+    if piece.ends_file { piece.need(stack.size == 1, "unclosed") }
+  }
 }
 
 fn opening_control(piece: Piece) -> Text {
@@ -174,19 +181,19 @@ fn opening_control(piece: Piece) -> Text {
   control
 }
 
-// R11 to R15. `open_item` is the number of the BLI whose line is the last one so far, or 0.
+// R11 to R15. `open_item` is the place of the BLI whose line is the last one so far, or "".
 fn read_lines(pieces: [Piece]) -> List<Line> {
   var lines = List<Line>(), sender = "", heading = List<Text>(), previous = ""
-  var defaults: List<Text> = ["", ""], has_rdr = false, open_item = 0
+  var defaults: List<Text> = ["", ""], has_rdr = false, open_item = ""
   for piece in pieces {
     id = piece.raw(0)
     if previous == "ST" { piece.need(id == "BGN", "missing-segment") }
     if id is "BLI" | "SE" {
-      if open_item > 0 {
+      if open_item != "" {
         insist(lines[lines.size - 1][8] != "", "no-disposition", open_item)
       }
 
-      open_item = 0
+      open_item = ""
       has_rdr = false
     }
 
@@ -203,7 +210,7 @@ fn read_lines(pieces: [Piece]) -> List<Line> {
         unit = piece.text(4, 2, 2, optional: true)
         line.push(if unit == "" { "EA" } else { unit })
         lines.push(line + defaults)
-        open_item = piece.number
+        open_item = piece.place
       }
       "RDR" => {
         given = [piece.text(1, 2, 2, optional: true), piece.text(2, 2, 3, optional: true)]
@@ -211,7 +218,7 @@ fn read_lines(pieces: [Piece]) -> List<Line> {
         has_rdr = true
         for index, code in given {
           if code == "" { continue }
-          if open_item > 0 {
+          if open_item != "" {
             lines[lines.size - 1][8 + index] = code
           } else {
             defaults[index] = code
@@ -266,8 +273,8 @@ fn total(lines: [Line], fields: [Int]) -> List<Line> {
   })
 }
 
-// `key` is ISA05, ISA06 and BGN02, and `number` is the BGN's.
-type Notice { key: List<Text>, number: Int, purpose: Text, date: Text, lines: List<Line> = [] }
+// `key` is ISA05, ISA06 and BGN02, and `place` is the BGN's.
+type Notice { key: List<Text>, place: Text, purpose: Text, date: Text, lines: List<Line> = [] }
 
 // R16. It deals the lines out to their sets, and leaves out the tests.
 fn read_notices(pieces: [Piece], lines: [Line]) -> List<Notice> {
@@ -277,7 +284,7 @@ fn read_notices(pieces: [Piece], lines: [Line]) -> List<Notice> {
     is_real = pieces[header].raw(15) != "T"
     if piece.raw(0) == "BGN" and is_real {
       key: List<Text> = [pieces[header].raw(5), pieces[header].raw(6), piece.raw(2)]
-      notices.push(Notice { key, number: piece.number, purpose: piece.raw(1), date: date(piece) })
+      notices.push(Notice { key, place: piece.place, purpose: piece.raw(1), date: date(piece) })
     }
 
     if piece.raw(0) == "BLI" {
@@ -337,8 +344,8 @@ fn open_lines(notices: [Notice]) -> List<Line> {
   var lines = List<Line>()
   for notice in notices {
     (state, cause) = follow(notice.key, notices)
-    if cause.number != notice.number { continue }
-    insist(state != "unclear", "unclear", notice.number)
+    if cause.place != notice.place { continue }
+    insist(state != "unclear", "unclear", notice.place)
     if state == "open" { lines.extend(notice.lines) }
   }
 

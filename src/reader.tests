@@ -73,7 +73,10 @@ test "P5: a valid input fails without any one of its segments" (steps: List<Step
 }
 
 fn expect_as_modeled(input: [u8]) {
-  expected = model.output(input, "") catch rejected { rejected.message }
+  expected = model.output([model.File { name: "-", bytes: input }], "") catch rejected {
+    rejected.message
+  }
+
   actual = outputs(input).0.join("") catch failure {
     match failure {
       FileFault { fault, .. } => "{fault.kind.code} at segment {fault.segment}"
