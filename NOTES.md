@@ -33,7 +33,9 @@
 - A FILE that is empty text, or whose path goes through something that isn't a folder, is
   `not-found`. A folder is `unreadable`, and so is a file that shrinks while it's read.
 - A good FILE that's named twice is read twice, and is `duplicate` the second time.
-- A line break in a FILE's name is written as `\x0a` or `\x0d` in a failure, to keep rule 1.
+- A line break in a FILE's name is written as `\x0a` or `\x0d` in a failure, to keep rule 1. Other
+  control characters are written that way too, apart from tabs and color codes, and a byte that
+  isn't UTF-8 is written like `\x{e9}`.
 - `unsupported` is found with its element, so a wrong GS01 is reported before a malformed GS06.
 - A second BGN or RDR has its elements checked before it is called a `duplicate`.
 - An RDR with no elements still counts as the one RDR of its item or set.

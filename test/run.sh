@@ -40,6 +40,18 @@ expect_run 3 '' 'error: not-found\n' ''
 expect_run 3 '' 'error: unreadable\n' .
 expect_run 3 '' 'error: unreadable\n' < .
 
+sed s/000000001/000000002/ a.edi > b.edi
+expect_run 0 "$item$item" '' a.edi "$PWD/b.edi"
+cat b.edi | expect_run 0 "$item$item" '' a.edi -
+head -n 3 b.edi | expect_run 1 '' 'error: unclosed at segment 7 in -\n' - a.edi
+expect_run 1 '' 'error: duplicate at segment 1 in link.edi\n' a.edi b.edi link.edi
+expect_run 1 '' 'error: empty-input in /dev/null\n' a.edi /dev/null
+expect_run 3 '' 'error: not-found in absent.edi\n' a.edi absent.edi .
+expect_run 3 '' 'error: not-found in \n' a.edi ''
+expect_run 3 '' 'error: unreadable in .\n' a.edi . ''
+expect_run 3 '' 'error: unreadable in -\n' a.edi - < .
+expect_run 3 '' 'error: not-found in a\\x0ab\\x01\\x{e9}\n' a.edi "$(printf 'a\nb\001\351')"
+
 # Output that was lost is never a success.
 if [ -c /dev/full ]; then
   code=0
