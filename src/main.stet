@@ -7,10 +7,11 @@ must only panic explicitly
 
 import io
 import ./batches { Batch }
-import ./faults { EmptyFile, FileFault }
+import ./faults { EmptyFile, Fault, FileFault }
 import ./items { Contents, Item }
 import ./lines
 import ./numberings { Numbering }
+import ./proofs/joins
 import ./reader
 import ./rules/histories
 import ./rules/inputs
@@ -96,9 +97,17 @@ fn read_input(sources: [Source]) -> Batch {
   // It stops at the first that's refused, and has no reason of its own to refuse one.
   claim fails == (read_file failed _)
   claim if fails refusal { read_file failed refusal }
+  claim if fails :not_found(file) | :unreadable(file) {
+    file == read_file.calls.size - 1 and file < sources.size
+  }
 
   var batch = Batch()
   for file, source in sources {
+    invariant read_file never failed _ and read_file.calls.size == file
+    invariant batch.files() == files_read()
+      and batch.file_count() == file
+      and batch.bytes.size <= max_input_bytes
+
     batch.add(read_file(source, file, max_input_bytes - batch.bytes.size))
   }
 
@@ -152,7 +161,25 @@ fn print_returns(returns: [tracking.Return]) {
 }
 
 fn open_items(take contents: Contents, numbering: Numbering) -> List<Item> {
-  tracking.open_items(contents) catch fault { fail numbering.locate(fault) }
+  spec headings = (old contents).headings()
+  spec entries = (old contents).entries()
+  spec statuses = histories.statuses(headings, entries)
+  proved require contents.is_indexed() and joins.are_within(headings, numbering.counts.sum())
+  claim succeeds == histories.are_clear(statuses)
+  claim if succeeds {
+    result.map(item => item.entry()) == histories.open_entries(headings, entries)
+  }
+
+  claim if fails found {
+    any across: Fault {
+      histories.is_first_unclear(across, statuses) and numbering.places(across, found)
+    }
+  }
+
+  tracking.open_items(contents) catch fault {
+    proof joins.unclear_is_within(fault, headings, entries, numbering.counts.sum())
+    fail numbering.locate(fault)
+  }
 }
 
 fn run(options: Options) {
@@ -204,6 +231,11 @@ fn run(options: Options) {
   claim if fails Refusal(_) { read_input failed _ }
   claim if fails io.Error(_) { io.with_stdout failed _ }
 
+  // A failure is never placed in a file that wasn't named.
+  claim if fails FileFault(found) { found.file < options.sources.size }
+  claim if fails EmptyFile(empty) { empty.file < options.sources.size }
+  claim if fails Refusal(:not_found(file) | :unreadable(file)) { file < options.sources.size }
+
   batch = read_input(options.sources)
   (contents, numbering) = reader.read(batch)
   match options.view {
@@ -218,6 +250,14 @@ fn run(options: Options) {
 // Says which file a failure is in, if there are several. A line break in its name is escaped, so
 // that the failure is still one line.
 fn place(file: Size, sources: [Source]) -> Text {
+  proved require file < sources.size
+  claim not (result.has('\n') or result.has('\r'))
+  claim if sources.size == 1 {
+    result == ""
+  } else if not (sources[file].name.has('\n') or sources[file].name.has('\r')) {
+    result == " in {sources[file].name}"
+  }
+
   if sources.size == 1 { return "" }
   name = sources[file].name.replace("\n", `\x0a`).replace("\r", `\x0d`)
   " in {name}"

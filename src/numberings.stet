@@ -1,6 +1,6 @@
 // Once the files have been split, their segments are numbered across the whole input, since that
 // gives input order. This turns such a number back into a file, and a number within it.
-import ./faults { Fault, FileFault }
+import ./faults { Fault, FileFault, Kind }
 import ./rules/joining
 
 // How many segments each file has.
@@ -9,13 +9,22 @@ pub data Numbering { counts: List<Size> }
 pub spec fn Numbering.is_of(self, files: [[u8]]) -> Bool {
   @counts.size == files.size
     and (every at in 0..files.size { @counts[at] == joining.pieces(files[at]).size })
+    and (every end in 0..=files.size {
+      @counts[..end].sum() == joining.segment_count(files[..end])
+    })
+    and @counts.sum() == joining.segment_count(files)
+}
+
+pub spec fn Numbering.places(self, across: Fault, found: FileFault) -> Bool {
+  found.file < @counts.size
+    and 1 <= found.fault.segment <= @counts[found.file]
+    and across.segment == @counts[..found.file].sum() + found.fault.segment
+    and across.kind == found.fault.kind
 }
 
 pub fn Numbering.locate(self, fault: Fault) -> FileFault {
   proved require 1 <= fault.segment <= @counts.sum()
-  claim result.file < @counts.size and 1 <= result.fault.segment <= @counts[result.file]
-  claim @counts[..result.file].sum() + result.fault.segment == fault.segment
-  claim result.fault.kind == fault.kind
+  claim @places(fault, result)
 
   var file: Size = 0, segment = fault.segment
   while segment > @counts[file] {
@@ -27,4 +36,11 @@ pub fn Numbering.locate(self, fault: Fault) -> FileFault {
   }
 
   FileFault { file, fault: Fault { kind: fault.kind, segment } }
+}
+
+// Returns a fault at a file's last segment.
+pub fn Numbering.at_end(self, file: Size, kind: Kind) -> FileFault {
+  proved require file < @counts.size
+
+  FileFault { file, fault: Fault { kind, segment: @counts[file] } }
 }

@@ -5,8 +5,10 @@ import ./envelopes
 import ./faults { EmptyFile, EmptyInput, Fault, FileFault }
 import ./items { Contents }
 import ./numberings { Numbering }
+import ./proofs/joins
 import ./rules/inputs
 import ./rules/joining
+import ./rules/nesting
 import ./segments
 
 // Each pass covers the whole input before the next begins, so the failure is the first fault of the
@@ -32,24 +34,42 @@ pub fn read(batch: Batch) -> (Contents, Numbering) {
   }
 
   claim if succeeds { result.1.is_of(files) }
+  claim if succeeds { joins.are_within(result.0.headings(), result.1.counts.sum()) } by {
+    joins.headings_are_within(joining.pieces(batch.bytes), joining.pieces(batch.bytes).size)
+  }
+
   claim (fails EmptyFile) == any at in 0..files.size { joining.is_first_empty(at, files) }
   claim if fails EmptyFile(empty) { joining.is_first_empty(empty.file, files) }
   claim if fails FileFault(found) { joining.is_first_fault(found, files) }
   claim if succeeds {
-    split_each(batch) returned _ and envelopes.check(batch.bytes) returned _
+    split_each returned _ and envelopes.check(batch.bytes) returned _
   }
 
   numbering = split_each(batch)
-  envelopes.check(batch.bytes) catch fault { fail locate_envelope_fault(fault, numbering) }
-  found = contents.read(batch.bytes) catch fault { fail numbering.locate(fault) }
+  proof joins.split_alike_when_joined(files)
+  check_envelopes(batch, numbering)
+  found = contents.read(batch.bytes) catch fault {
+    proof joins.content_fault_stays_first(fault, files)
+    fail numbering.locate(fault)
+  }
+
   (found, numbering)
 }
 
 // The first pass takes each file by itself, so each starts with a header and ends between segments.
 // The other passes can then take them joined.
 fn split_each(batch: Batch) -> Numbering {
+  spec files = batch.files()
+  claim succeeds == joining.all_split(files)
+  claim if succeeds { result.is_of(files) }
+  claim (fails EmptyFile) == any at in 0..files.size { joining.is_first_empty(at, files) }
+  claim if fails EmptyFile(empty) { joining.is_first_empty(empty.file, files) }
+  claim if fails FileFault(found) { joining.is_first_fault(found, files) }
+
   var counts = List<Size>()
   for file in 0..batch.file_count() {
+    invariant joining.all_split(files[..file]) and Numbering { counts }.is_of(files[..file])
+
     count = segments.check(batch.file(file)) catch failure {
       match failure {
         Fault(fault) => fail FileFault { file, fault }
@@ -63,10 +83,30 @@ fn split_each(batch: Batch) -> Numbering {
   Numbering { counts }
 }
 
-// The header that starts a file is only out of place if the file before it ends inside an envelope,
-// and then that's the one to blame.
-fn locate_envelope_fault(fault: Fault, numbering: Numbering) -> FileFault {
-  found = numbering.locate(fault)
-  if found.fault is not Fault { kind: :bad_order, segment: 1 } { return found }
-  numbering.locate(Fault { kind: :unclosed, segment: fault.segment - 1 })
+fn check_envelopes(batch: Batch, numbering: Numbering) {
+  spec files = batch.files()
+  proved require joining.all_split(files) and numbering.is_of(files)
+  claim succeeds == nesting.reconciles(joining.pieces(batch.bytes))
+  claim if succeeds {
+    joining.all_closed(files) and envelopes.check(batch.bytes) returned _
+  }
+
+  claim if fails found { joining.is_first_fault(found, files) }
+
+  proof joins.split_alike_when_joined(files)
+  envelopes.check(batch.bytes) catch fault {
+    found = numbering.locate(fault)
+    proof joins.has_its_place(files, found.file)
+    if found.fault is not Fault { kind: :bad_order, segment: 1 } {
+      proof joins.envelope_fault_stays_first(found, fault, files)
+      fail found
+    }
+
+    // The header that starts a file is only out of place if the file before it ends inside an
+    // envelope, so that's the one to blame.
+    proof joins.has_its_place(files, found.file - 1)
+    fail numbering.at_end(found.file - 1, :unclosed)
+  }
+
+  proof joins.reconciled_are_closed(files)
 }
