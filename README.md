@@ -4,10 +4,10 @@ Lists the returned items in ANSI ASC X12 004010 transaction set 180 files. It fi
 in each header, and prints nothing until every envelope reconciles. SPEC.md has the rules and the
 failures, and NOTES.md has what was decided where it's silent.
 
-    x12returns [--open] [--totals] [FILE]
-    x12returns --status [FILE]
+    x12returns [--open] [--totals] [FILE...]
+    x12returns --status [FILE...]
 
-With no FILE, or `-`, it reads standard input. `stet build` builds it as tmp/main:
+With no FILE, or in place of `-`, it reads standard input. `stet build` builds it as tmp/main:
 
     $ tmp/main test/sample.edi
     SHOP	RMA1	00	2024-01-15	UP	111	2	EA	RT	DM
@@ -45,20 +45,40 @@ it's replaced or cancelled. If one ends so, `--open` fails with `error: unclear 
 `--status` shows which returns they are.
 
 **Only the notices in the input are seen.** A return that was cancelled in another file still shows
-as open, so join the files, as in `cat monday.edi tuesday.edi | tmp/main --open`. **Notices of one
-day go by input order,** so join them in the order in which they came.
+as open, so name all the files. **Notices of one day go by input order,** so name them in the order
+in which they came.
+
+## Several files
+The files follow one another as one input, and may hold 64 MiB together. Nothing is printed unless
+all of them can be read and are valid. With two or more, a failure in a file names it, and counts
+segments from that file's start:
+
+    $ tmp/main --open mon.edi tue.edi
+    SHOP	R2	00	2024-01-15	UP	222	5	EA	RT	DM
+    $ tmp/main --open mon.edi teu.edi
+    error: not-found in teu.edi
+    $ tmp/main --open mon.edi tue.edi wed.edi
+    error: bad-element at segment 6 in wed.edi
+
+Each file has to hold whole interchanges. A blank file is `empty-input`, and an interchange that's
+repeated in a later file is `duplicate`.
 
 ## Proved
 src/rules/ restates SPEC.md's rules and output for the prover, and the program is proved against
 that, for whatever bytes it reads. `stet prove --list-claims` lists the claims. The main ones are on
 `reader.read` and on `run` in src/main.stet.
 
-- **It checks all of the input that the options name.** That's read once, with the spec's size
-  limit, and is refused before the passes exactly when opening or reading it fails.
-- **It accepts every valid input, and no other** (R2 to R15). So an accepted input's envelopes nest,
-  are closed and agree with their trailers, and each of its headers has allowed delimiters.
+- **It checks all of the input that the options name.** Each file is read once, in order, with
+  what's left of the spec's size limit. The run is refused before the passes exactly when opening or
+  reading one fails, and no later file is read.
+- **It accepts every valid input, and no other** (R2 to R15, R20). So an accepted input's envelopes
+  nest, are closed within their files and agree with their trailers, and each of its headers has
+  allowed delimiters.
 - **A refused input gets the right fault:** the first one of the earliest failing pass, at the right
-  segment (R1). It's reported once, the exit code isn't 0, and nothing goes to standard output.
+  segment of the right file (R1). It's reported once, with the file's name just if there are
+  several. The exit code isn't 0, and nothing goes to standard output.
+- **Files that are each valid pass the three passes exactly when they would joined,** and what's
+  printed is what the rules give for the joined bytes (P10).
 - **The listing is exact, byte for byte.** It has one line for each BLI, in order, with that BLI's
   qualifier, product, quantity and unit, its set's details, its interchange's sender, and its own
   disposition and reason or else its set's defaults.
@@ -89,12 +109,18 @@ test, from a cancellation, or from a notice that a replacement or a cancellation
 is listed from two notices, and an open one has all the items of one of its own listed once (P7). A
 return's status depends only on its own notices and their items (P8).
 
+src/rules/joining_harms.stet does so for several files. One file alone is judged by the rules for a
+single input. No accepted file changes how another is split. A file that stops short of its IEA is
+never accepted, and no valid file after it gets the blame.
+
 ## Where the proofs stop
 These are only tested.
 - That src/rules/ says what SPEC.md means, and how each fault's code is spelled.
 - Reading the command line into options, and whether a failed read is called `not-found`,
   `too-large` or `unreadable`.
-- The words of the failures that name no segment, and which nonzero exit code a failure has.
+- The words of the failures that name no segment, with the file that they name, and which nonzero
+  exit code a failure has.
+- How a file's name is written if it has control characters or isn't UTF-8.
 - That output reaches its reader, and the failure if it doesn't. The proofs cover what a successful
   run writes.
 - That other delimiters leave the output unchanged (P4).
@@ -113,11 +139,13 @@ These are only tested.
   so is every mix of up to three options, with FILE in each place.
 - Every purpose is tried after every state. The model is also compared on generated notices that
   share returns, dates and items, and P8 is tried with other notices mixed in among a return's.
+- Several files are compared with the model when they're good, when they're damaged and when one
+  input is divided at each of its bytes. Good ones are also compared with themselves joined (P10).
 - Opening a file, reading it and reading standard input are each made to fail for every reason that
   should give `unreadable`.
 - The scripts in test/ run the built program on real files and pipes, and on inputs of the full
   size with the most items, rows, segments, envelopes and returns, and with a million notices for
-  one return.
+  one return. They also share the full size among two files and among 16,384, and go a byte over.
 
 ## Checked at run time
 - The program can read only the files and folders that its command line names, and can write no
