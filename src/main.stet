@@ -97,16 +97,13 @@ fn read_input(sources: [Source]) -> Batch {
   // It stops at the first that's refused, and has no reason of its own to refuse one.
   claim fails == (read_file failed _)
   claim if fails refusal { read_file failed refusal }
-  claim if fails :not_found(file) | :unreadable(file) {
-    file == read_file.calls.size - 1 and file < sources.size
-  }
+  claim if fails :not_found(file) | :unreadable(file) { file < sources.size }
 
   var batch = Batch()
   for file, source in sources {
     invariant read_file never failed _ and read_file.calls.size == file
     invariant batch.files() == files_read()
-      and batch.file_count() == file
-      and batch.bytes.size <= max_input_bytes
+    invariant batch.file_count() == file and batch.bytes.size <= max_input_bytes
 
     batch.add(read_file(source, file, max_input_bytes - batch.bytes.size))
   }
@@ -124,9 +121,11 @@ fn read_file(source: Source, file: Size, max_bytes: Size) -> List<u8> {
   claim never uses files except [io.reader_or_stdin, io.Reader.read_all]
   claim never uses Stdin except [io.reader_or_stdin, io.Reader.read_all]
   claim if succeeds { last io.Reader.read_all returned bytes and result == bytes }
+  claim if succeeds { result.size <= max_bytes }
 
   // It has no reason of its own to refuse an input.
   claim fails == (io.reader_or_stdin failed _ or io.Reader.read_all failed _)
+  claim if fails :not_found(blamed) | :unreadable(blamed) { blamed == file }
 
   io.reader_or_stdin(source.path).read_all(max_bytes) catch e {
     fail match e.reason {
