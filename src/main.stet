@@ -101,9 +101,7 @@ fn read_input(sources: [Source]) -> Batch {
 
   var batch = Batch()
   for file, source in sources {
-    invariant read_file never failed _ and read_file.calls.size == file
     invariant batch.files() == files_read()
-    invariant batch.file_count() == file and batch.bytes.size <= max_input_bytes
 
     batch.add(read_file(source, file, max_input_bytes - batch.bytes.size))
   }

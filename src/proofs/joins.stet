@@ -55,9 +55,7 @@ pub proof fn split_alike_when_joined(files: [[u8]]) {
   if files.last() is some(file) {
     spec earlier = files[..files.size - 1]
     split_alike_when_joined(earlier)
-    prove joined(files) == joined(earlier) + file
     splits_in_turn(joined(earlier), file, none)
-    starts_with_a_header(file)
   }
 }
 
@@ -72,7 +70,6 @@ pub proof fn has_its_place(files: [[u8]], at: Int) {
   split_alike_when_joined(files)
   split_alike_when_joined(files[..at])
   starts_with_a_header(files[at])
-  prove files == files[..at + 1] + files[at + 1..]
   prove all
     == files[..at].flat_map(file => pieces(file))
       + pieces(files[at])
@@ -93,7 +90,6 @@ pub proof fn closes_earlier_files(files: [[u8]], at: Int) {
 
   if at > 0 {
     has_its_place(files, at - 1)
-    prove nesting.fault_at(all, segment_count(files[..at - 1])) is none
     closes_earlier_files(files, at - 1)
   }
 }
@@ -105,7 +101,6 @@ pub proof fn reconciled_are_closed(files: [[u8]]) {
   if files.size > 0 {
     split_alike_when_joined(files)
     has_its_place(files, files.size - 1)
-    prove nesting.fault_at(pieces(joined(files)), segment_count(files[..files.size - 1])) is none
     closes_earlier_files(files, files.size - 1)
   }
 }
@@ -122,11 +117,7 @@ pub proof fn envelope_fault_stays_first(found: FileFault, across: Fault, files: 
 
   split_alike_when_joined(files)
   has_its_place(files, found.file)
-  if across.kind is not :unclosed {
-    prove nesting.fault_at(all, segment_count(files[..found.file])) != :bad_order
-    closes_earlier_files(files, found.file)
-    prove inputs.is_first_fault(across, joined(files))
-  }
+  if across.kind is not :unclosed { closes_earlier_files(files, found.file) }
 }
 
 pub proof fn content_fault_stays_first(across: Fault, files: [[u8]]) {
@@ -141,8 +132,6 @@ pub proof fn content_fault_stays_first(across: Fault, files: [[u8]]) {
   split_alike_when_joined(files)
   reconciled_are_closed(files)
   prove every piece in all { returns.element_fault(piece) != :unclosed }
-  prove across.kind is not :unclosed
-  prove inputs.is_first_fault(across, joined(files))
 }
 
 // The rest shows that `unclear` is at a segment that exists, and so is in one of the files.

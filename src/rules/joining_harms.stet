@@ -14,16 +14,12 @@ pub proof fn one_file_is_a_single_input(file: [u8], found: FileFault) {
   claim if joining.is_first_unclear(found, [file]) {
     histories.is_first_unclear(found.fault, inputs.statuses(file))
   }
-
-  prove joined([file]) == file
 }
 
 // P10. What's printed depends only on the joined bytes, so this is all that could differ.
 pub proof fn good_files_pass_as_if_joined(files: [[u8]]) {
   require every file in files { inputs.is_valid(file) }
   claim joining.are_valid(files) == joining.are_valid([joined(files)])
-
-  prove joined([joined(files)]) == joined(files)
 }
 
 // No segment is lost, made up or split another way where two files meet.
@@ -45,6 +41,5 @@ pub proof fn no_cut_file_hides_behind_another(files: [[u8]], cut: Int, found: Fi
 
   if joining.all_split(files) and joining.is_first_fault(found, files) and found.file > cut {
     joins.has_its_place(files, found.file)
-    if found.fault.kind is :unclosed { joins.closes_earlier_files(files, found.file) }
   }
 }
