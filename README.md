@@ -68,17 +68,17 @@ src/rules/ restates SPEC.md's rules and output for the prover, and the program i
 that, for whatever bytes it reads. `stet prove --list-claims` lists the claims. The main ones are on
 `reader.read` and on `run` in src/main.stet.
 
-- **It checks all of the input that the options name.** Each file is read once, in order, with
-  what's left of the spec's size limit. The run is refused before the passes exactly when opening or
-  reading one fails, and no later file is read.
+- **It checks every file that's named.** Each is read once, in order. Reading stops early only at a
+  file that can't be read or takes the total over 64 MiB, and then the run fails.
 - **It accepts every valid input, and no other** (R2 to R15, R20). So an accepted input's envelopes
   nest, are closed within their files and agree with their trailers, and each of its headers has
   allowed delimiters.
-- **A refused input gets the right fault:** the first one of the earliest failing pass, at the right
-  segment of the right file (R1). It's reported once, with the file's name just if there are
-  several. The exit code isn't 0, and nothing goes to standard output.
-- **Files that are each valid pass the three passes exactly when they would joined,** and what's
-  printed is what the rules give for the joined bytes (P10).
+- **A refused input gets the right fault,** at the right segment of the right file. Checking has
+  three passes (splitting, envelopes and contents), and the fault is the first one of the earliest
+  pass that fails (R1). It's reported once, and names the file only if there are several. The exit
+  code isn't 0, and nothing goes to standard output.
+- **Naming good files together is the same as joining them.** They're accepted or refused alike, and
+  give the same output (P10).
 - **The listing is exact, byte for byte.** It has one line for each BLI, in order, with that BLI's
   qualifier, product, quantity and unit, its set's details, its interchange's sender, and its own
   disposition and reason or else its set's defaults.
@@ -99,19 +99,21 @@ that, for whatever bytes it reads. `stet prove --list-claims` lists the claims. 
 - The trailer check accepts exactly when the counts and the control numbers both agree, and reports
   a wrong count ahead of a wrong control number (P2).
 
-The rules could be restated wrongly, so src/rules/harms.stet also proves, of an input's segments,
-that they let none of these through: a trailer that disagrees with its envelope; the loss of any one
-segment; an item that's dropped or repeated; an item with no disposition or a quantity of zero; and
-an item that takes another item's RDR or another set's.
+src/rules/ could restate the spec wrongly, so its rules are also proved to prevent these harms.
 
-src/rules/history_harms.stet does the same for the rules about returns. No item is listed from a
-test, from a cancellation, or from a notice that a replacement or a cancellation follows. No return
-is listed from two notices, and an open one has all the items of one of its own listed once (P7). A
-return's status depends only on its own notices and their items (P8).
+- **Envelopes and items** (src/rules/harms.stet). No trailer may disagree with its envelope, and the
+  loss of any one segment is noticed. No item is dropped or repeated, lacks a disposition, has a
+  quantity of zero, or takes the RDR of another item or another set.
+- **Returns** (src/rules/history_harms.stet). `--open` lists no item from a test or a cancellation,
+  or from a notice that's later replaced or cancelled. "Later" goes by date, and within one date by
+  input order. An open return has all the items of just one of its notices listed, once each (P7).
+  What other returns' notices say can't change a return's state or items (P8).
+- **Several files** (src/rules/joining_harms.stet). One file alone is judged by the rules for a
+  single input. No accepted file changes how another is split. A file that ends inside an
+  interchange is never accepted, and no valid file after it gets the blame.
 
-src/rules/joining_harms.stet does so for several files. One file alone is judged by the rules for a
-single input. No accepted file changes how another is split. A file that stops short of its IEA is
-never accepted, and no valid file after it gets the blame.
+**The loss of a whole interchange isn't noticed.** A file that's cut just after an IEA is still
+valid, so a return that was cancelled in the lost part shows as open.
 
 ## Where the proofs stop
 These are only tested.
@@ -126,6 +128,9 @@ These are only tested.
 - That other delimiters leave the output unchanged (P4).
 - That deleting a segment's bytes makes an input fail (P5). The proof is about the list of segments,
   and leaves out that losing a header changes how the bytes after it are split.
+- That adding or removing other returns' notices leaves a return as it is (P8). The proof of P8
+  covers only changes that leave the return's own notices at the same segment numbers.
+- That the program can't crash or hang while it reads the files or prints.
 - Time and memory. The proofs suppose that memory doesn't run out, and rely on the standard
   library's claims.
 
