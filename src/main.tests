@@ -379,6 +379,44 @@ test "the given examples of failures among several files" with scenarios {
   })
 }
 
+test "an original that's resent after a cancellation makes its return unclear" with scenarios {
+  input = with_sets([
+    "BGN*00*R1*20240115~RDR*RT*DM~BLI*UP*111*2~",
+    "BGN*05*R1*20240116~RDR*RT*DM~BLI*UP*111*5~",
+    "BGN*01*R1*20240117~",
+    "BGN*00*R1*20240118~RDR*RT*DM~BLI*UP*111*2~",
+  ])
+  with_tool(() => {
+    expect run_command("--open", input: input) == refusal(1, "unclear at segment 17")
+  })
+}
+
+test "files that are named out of order don't undo a cancellation of the same date" with scenarios {
+  thu = later_sets(2, [
+    "BGN*01*R1*20240115~",
+    "BGN*00*R2*20240117~RDR*RT*DM~BLI*UP*111*3~",
+    "BGN*01*R2*20240118~",
+  ])
+  wed = with_sets([
+    "BGN*00*R1*20240115~RDR*RT*DM~BLI*UP*111*2~",
+    "BGN*00*R2*20240115~RDR*RT*DM~BLI*UP*111*3~",
+    "BGN*01*R2*20240116~",
+    "BGN*01*R3*20240115~",
+    "BGN*07*R3*20240116~RDR*RT*DM~BLI*UP*111*1~",
+    "BGN*01*R4*20240115~",
+    "BGN*00*R4*20240116~RDR*RT*DM~BLI*UP*111*4~",
+    "BGN*05*R4*20240117~RDR*RT*DM~BLI*UP*111*6~",
+  ])
+  stdout = "SHOP\tR1\tunclear\t2024-01-15\t2\nSHOP\tR2\tcancelled\t2024-01-18\t4\n"
+    + "SHOP\tR3\tcancelled\t2024-01-16\t2\nSHOP\tR4\topen\t2024-01-17\t3\n"
+  with_tool(() => {
+    scenarios.write_file("thu.edi", thu)
+    scenarios.write_file("wed.edi", wed)
+    expect run_command("--status thu.edi wed.edi") == CommandResult { stdout }
+    expect run_command("--open thu.edi wed.edi") == refusal(1, "unclear at segment 4 in wed.edi")
+  })
+}
+
 test "the first file that can't be read stops the run, before any pass" with scenarios {
   with_days(() => {
     expect run_command("blank.edi folder absent.edi") == refusal(3, "unreadable in folder")
