@@ -7,7 +7,7 @@ import ./histories {
 import ./returns { Entry, Heading }
 import ./splitting { Piece }
 
-// Any input's notices meet what the next four require.
+// Any input's notices meet what the next five require.
 pub proof fn notices_come_in_order(all: [Piece], end: Int) {
   require 0 <= end <= all.size
   claim is_in_input_order(returns.headings(all, end))
@@ -46,6 +46,26 @@ spec fn announces(notice: Heading) -> Bool {
 }
 
 spec fn overrides(notice: Heading) -> Bool { notice.purpose == "05" or notice.purpose == "01" }
+
+// Staff never wait for anything under a return that has been cancelled, unless a later replacement
+// announced it.
+pub proof fn only_a_replacement_reopens(
+  headings: [Heading],
+  entries: [Entry],
+  cancellation: Heading,
+  source: Heading,
+) {
+  require is_in_input_order(headings), headings.has(cancellation), headings.has(source)
+  require cancellation.purpose == "01", not cancellation.is_test
+  require key_of(source) == key_of(cancellation)
+  claim items_of(source.segment, open_entries(headings, entries)).is_empty()
+    or (source.purpose == "05" and precedes(cancellation, source))
+
+  spec notices = notices_of(key_of(source), headings)
+  is_listed_by_its_own(headings, entries, source)
+  histories.by_date_sorts(notices)
+  is_replaced_since(by_date(notices), entries, cancellation)
+}
 
 // A resend or a copy is never listed beside the notice that it repeats.
 pub proof fn no_return_is_listed_twice(
@@ -132,6 +152,20 @@ proof fn has_a_source(history: [Heading], entries: [Entry]) {
   }
 
   if history.size > 0 { has_a_source(history[..history.size - 1], entries) }
+}
+
+proof fn is_replaced_since(history: [Heading], entries: [Entry], cancellation: Heading) {
+  require history.strictly_sorted((one, other) => precedes(one, other))
+  require history.has(cancellation), cancellation.purpose == "01"
+  claim if replay(history, entries) is :open(segment) {
+    any source in history {
+      source.segment == segment and source.purpose == "05" and precedes(cancellation, source)
+    }
+  }
+
+  if history[history.size - 1] != cancellation {
+    is_replaced_since(history[..history.size - 1], entries, cancellation)
+  }
 }
 
 proof fn opens_with_its_own(key: Key, headings: [Heading], entries: [Entry], segment: Int) {
