@@ -26,6 +26,7 @@
 10. Good files named together give the same standard output and exit code as they do joined and
     piped in.
 11. With one FILE or none, the rules for several files change no answer, and no failure names a file.
+12. Once a return is cancelled, `--open` lists nothing for it unless a later replacement opens it.
 
 ## Other rules that a user would notice
 - Every argument that starts with `-`, apart from `-`, `--totals`, `--open` and `--status`, is an

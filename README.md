@@ -40,9 +40,10 @@ notices by date (SPEC.md, R16 to R19).
 - `--status` has a line for each return: sender, reference, `open`, `cancelled` or `unclear`, its
   latest date and its number of notices.
 
-A return is unclear after two originals that disagree, or a notice with an unknown purpose, until
-it's replaced or cancelled. If one ends so, `--open` fails with `error: unclear at segment N`, and
-`--status` shows which returns they are.
+Only a replacement reopens a cancelled return. An original that follows a cancellation could be a
+resend or a fresh start, so it makes the return unclear. So do two originals that disagree, and a
+notice with an unknown purpose. A return stays unclear until it's replaced or cancelled. If one ends
+so, `--open` fails with `error: unclear at segment N`, and `--status` shows which returns they are.
 
 **Only the notices in the input are seen.** A return that was cancelled in another file still shows
 as open, so name all the files. **Notices of one day go by input order,** so name them in the order
@@ -107,7 +108,8 @@ src/rules/ could restate the spec wrongly, so its rules are also proved to preve
 - **Returns** (src/rules/history_harms.stet). `--open` lists no item from a test or a cancellation,
   or from a notice that's later replaced or cancelled. "Later" goes by date, and within one date by
   input order. An open return has all the items of just one of its notices listed, once each (P7).
-  What other returns' notices say can't change a return's state or items (P8).
+  What other returns' notices say can't change a return's state or items (P8). Once a return is
+  cancelled, only a later replacement's items can be listed for it (P11).
 - **Several files** (src/rules/joining_harms.stet). One file alone is judged by the rules for a
   single input. No accepted file changes how another is split. A file that ends inside an
   interchange is never accepted, and no valid file after it gets the blame.

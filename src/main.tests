@@ -158,7 +158,7 @@ test "the given examples of --open" with scenarios {
     "BGN*00*B*20240116~N1*ST*DEPOT~BLI*UP*2*02.0*EA~RDR*RT*DM~",
     "BGN*00*C*20240115~RDR*RT~BLI*UP*3*1~",
     "BGN*01*C*20240115~",
-    "BGN*00*C*20240115~RDR*RT~BLI*UP*3*6~",
+    "BGN*05*C*20240115~RDR*RT~BLI*UP*3*6~",
     "BGN*07*D*20240115~RDR*RT~BLI*UP*4*4~",
     "BGN*07*A*20240121~RDR*RT~BLI*UP*1*9~",
   ])
@@ -166,12 +166,15 @@ test "the given examples of --open" with scenarios {
     + with_sets(["BGN*01*B*20240125~"]).replace("SHOP", "MART")
   of_repeats = "SHOP\tA\t05\t2024-01-20\tUP\t1\t3\tEA\tCR\t\n"
     + "SHOP\tB\t00\t2024-01-15\tUP\t2\t2\tEA\tRT\tDM\n"
-    + "SHOP\tC\t00\t2024-01-15\tUP\t3\t6\tEA\tRT\t\n"
+    + "SHOP\tC\t05\t2024-01-15\tUP\t3\t6\tEA\tRT\t\n"
     + "SHOP\tD\t07\t2024-01-15\tUP\t4\t4\tEA\tRT\t\n"
+  not_replaced = repeats.replace("BGN*05*C", "BGN*00*C")
   with_tool(() => {
     scenarios.write_file("week.edi", week)
     expect run_command("week.edi --open") == CommandResult { stdout: of_week }
     expect run_command("--open", input: repeats + others) == CommandResult { stdout: of_repeats }
+    expect run_command("--open", input: not_replaced + others)
+      == refusal(1, "unclear at segment 33")
     expect run_command("--open", input: muddle) == refusal(1, "unclear at segment 19")
   })
 }

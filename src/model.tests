@@ -307,7 +307,7 @@ fn follow(key: [Text], notices: [Notice]) -> (Text, Notice) {
 
     notice = waiting.remove(earliest)
     next = match (notice.purpose[..], state[..]) {
-      ("00", "new" | "cancelled") | ("05", _) | ("07", "new") => "open"
+      ("00" | "07", "new") | ("05", _) => "open"
       ("00", "open") if last_six(notice) == last_six(cause) => continue
       ("01", _) => "cancelled"
       ("07", _) | (_, "unclear") => continue

@@ -192,7 +192,7 @@ fn apply(before: State?, set: Transaction, contents: Contents) -> State {
   if purpose == duplicate { return before else :open(set) }
   match before {
     some(:unclear(segment)) => :unclear(segment)
-    none | some(:cancelled) if purpose == original => :open(set)
+    none if purpose == original => :open(set)
     some(:open(current)) if purpose == original and are_same(current, set, contents) =>
       :open(current)
     else => :unclear(set.notice.segment)

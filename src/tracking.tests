@@ -30,9 +30,9 @@ fn after(notices: [Str]) -> Text { verdict(with_sets(notices)) }
 test "every purpose after every state" {
   // The results are for a new return, one that's open with `one`, a cancelled and an unclear one.
   (purpose, items, results) = each(
-    ("00", one, ["open 0", "open 0", "open 1", "unclear 0"]),
-    ("00", two, ["open 0", "unclear 1", "open 1", "unclear 0"]),
-    ("00", "", ["open 0", "unclear 1", "open 1", "unclear 0"]),
+    ("00", one, ["open 0", "open 0", "unclear 1", "unclear 0"]),
+    ("00", two, ["open 0", "unclear 1", "unclear 1", "unclear 0"]),
+    ("00", "", ["open 0", "unclear 1", "unclear 1", "unclear 0"]),
     ("05", one, ["open 0", "open 1", "open 1", "open 1"]),
     ("05", "", ["open 0", "open 1", "open 1", "open 1"]),
     ("01", two, ["cancelled", "cancelled", "cancelled", "cancelled"]),
@@ -48,7 +48,7 @@ test "every purpose after every state" {
 
 test "notices are applied by date, and ties in input order" {
   expect after([notice("01", 2), notice("00", 1)]) == "cancelled"
-  expect after([notice("01", 1), notice("00", 1)]) == "open 1"
+  expect after([notice("01", 1), notice("00", 1)]) == "unclear 1"
   expect after([notice("00", 1), notice("01", 1)]) == "cancelled"
   expect after(["BGN*05*R1*99990101~", "BGN*01*R1*00011231~", notice("01", 31)]) == "open 0"
 }

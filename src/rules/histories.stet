@@ -72,7 +72,8 @@ pub spec fn after(before: Standing, notice: Heading, entries: [Entry]) -> Standi
   (purpose, segment) = (notice.purpose, notice.segment)
   if purpose == "00" {
     match before {
-      :new | :cancelled => :open(segment)
+      :new => :open(segment)
+      :cancelled => :unclear(segment)
       :open(current) => if are_same(current, segment, entries) { before } else { :unclear(segment) }
       :unclear(_) => before
     }
