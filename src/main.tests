@@ -274,6 +274,21 @@ test "the given examples of faults" with scenarios {
   })
 }
 
+test "spaces don't pass for a disposition, a reason, a unit or a reference" with scenarios {
+  with_defaults = with_sets(["{bgn}RDR*RT*DM~BLI*UP*111*2*  ~RDR*  *  ~BLI*UP*111*2~"])
+  no_defaults = with_sets(["{bgn}BLI*UP*111*2~RDR*  *DM~"])
+  no_reference = with_sets(["BGN*00* *20240115~RDR*RT*DM~BLI*UP*111*2~"])
+  line = "SHOP\tR1\t00\t2024-01-15\tUP\t111\t2\tEA\tRT\tDM\n"
+  row = "00\tRT\tEA\t2\t4\n"
+  with_tool(() => {
+    expect run_command("", input: with_defaults) == CommandResult { stdout: line + line }
+    expect run_command("--totals", input: with_defaults) == CommandResult { stdout: row }
+    expect run_command("--totals", input: no_defaults) == refusal(1, "no-disposition at segment 5")
+    expect run_command("--status", input: no_reference)
+      == refusal(1, "missing-element at segment 4")
+  })
+}
+
 test "a late fault of an earlier pass comes first, and nothing is printed" with scenarios {
   with_tool(() => {
     expect_fault(example.replace("SE*7", "SE*8") + "x~", "bad-segment at segment 12")
