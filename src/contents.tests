@@ -23,6 +23,17 @@ test "an item has its set's details, and its sender loses only trailing spaces" 
   expect item.disposition == Code("RT") and item.reason == "DMG"
 }
 
+test "a header's elements that have no form may be only spaces" {
+  input = with_sets([bgn]).replace("*ZZ*SHOP", "*  *    ")
+  [set] = read(input).sets else panic("there's one set")
+  expect set.notice.sender_qualifier == Code("  ") and set.notice.sender == ""
+}
+
+test "a component separator among spaces is still refused, even if it's a tab" {
+  input = with_sets(["{bgn}RDR* >~"]).replace(">", each(">", "\t"))
+  expect read(input) fails Fault { kind: :bad_element, segment: 5 }
+}
+
 test "every set is kept with its own items, even if it has none" {
   input = with_sets(["{bgn}RDR*RT~BLI*UP*a*1~BLI*UP*b*1~", bgn, "{bgn}BLI*UP*c*1~RDR*RT~"])
   found = read(input)

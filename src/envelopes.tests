@@ -60,6 +60,11 @@ test "an envelope's elements have to be there, in their forms" {
   expect with_change(iea, "IEA*1*1~") == "bad-element 6"
 }
 
+test "a header's version or control number is missing if it's only spaces" {
+  expect with_change("*00401*", "*     *") == "missing-element 1"
+  expect with_change("*000000001*", "*         *") == "missing-element 1"
+}
+
 test "elements with no form aren't checked" {
   expect with_change("SHOP*DEPOT*20240115", "*a>b*") == "ok"
   expect with_change("SE*2*0001", "SE*2*0001*>*") == "ok"

@@ -289,6 +289,21 @@ test "spaces don't pass for a disposition, a reason, a unit or a reference" with
   })
 }
 
+test "any element after the header gives the same answer whether it's spaces or empty"
+    with scenarios {
+  document: documents.Document =
+    example.trim_suffix("~").split('~').map(segment => segment.split('*').map(part => "{part}"))
+  at = each(1..document.size)
+  position = each(1..document[at].size)
+  var emptied = copy document, blanked = copy document
+  emptied[at][position] = ""
+  blanked[at][position] = " ".repeat(each(1, 2, 3, 4, 8, 9, 49))
+  with_tool(() => {
+    expect run_command("", input: documents.write(blanked))
+      == run_command("", input: documents.write(emptied))
+  })
+}
+
 test "a late fault of an earlier pass comes first, and nothing is printed" with scenarios {
   with_tool(() => {
     expect_fault(example.replace("SE*7", "SE*8") + "x~", "bad-segment at segment 12")

@@ -58,16 +58,25 @@ pub proof fn no_item_is_lost_or_repeated(all: [Piece], end: Int) {
     == all[..end].filter(piece => piece.id is :bli).map(bli => bli.element(2))
 }
 
-// Staff are never given an item without being told how many there are and what to do with it.
+// Staff are never given an item without being told what it is, which return it's under, how many
+// there are and what to do with it.
 pub proof fn no_item_is_incomplete(all: [Piece], bli: Int) {
   require reconciles(all), returns.is_sound_before(all, all.size)
   require 0 <= bli < all.size, all[bli].id is :bli
-  claim returns.entry_at(all, bli).quantity > 0
-    and not returns.entry_at(all, bli).disposition.is_empty()
+
+  spec entry = returns.entry_at(all, bli)
+  claim is_visible(entry.qualifier) and is_visible(entry.product)
+  claim is_visible(entry.reference)
+  claim entry.quantity > 0 and is_visible(entry.unit)
+  claim is_visible(entry.disposition)
 
   prove returns.fault_at(all, bli) is none
 
   ends_with_a_disposition(all, bli, bli + 1)
+}
+
+spec fn is_visible(field: [u8]) -> Bool {
+  any byte in field { byte != ' ' }
 }
 
 // A disposition or a reason is always an RDR's, in the item's own set, and under no other item.
