@@ -103,8 +103,9 @@ that, for whatever bytes it reads. `stet prove --list-claims` lists the claims. 
 src/rules/ could restate the spec wrongly, so its rules are also proved to prevent these harms.
 
 - **Envelopes and items** (src/rules/harms.stet). No trailer may disagree with its envelope, and the
-  loss of any one segment is noticed. No item is dropped or repeated, lacks a disposition, has a
-  quantity of zero, or takes the RDR of another item or another set.
+  loss of any one segment is noticed. No item is dropped or repeated, has a quantity of zero, or
+  takes the RDR of another item or another set. None has a reference, product qualifier, product,
+  unit or disposition that's empty or only spaces (P12).
 - **Returns** (src/rules/history_harms.stet). `--open` lists no item from a test or a cancellation,
   or from a notice that's later replaced or cancelled. "Later" goes by date, and within one date by
   input order. An open return has all the items of just one of its notices listed, once each (P7).

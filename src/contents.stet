@@ -289,7 +289,7 @@ fn read_item_line(bli: Segment) -> ItemLine {
       and result.qualifier.bytes() == piece.element(1)
       and result.product == piece.element(2)
       and numerals.thousandths_in(piece.element(3)) == result.quantity
-      and result.unit.bytes() == if piece.element(4).is_empty() { "EA" } else { piece.element(4) }
+      and result.unit.bytes() == returns.unit(piece)
   }
 
   ItemLine {
@@ -310,7 +310,7 @@ fn read_handling(rdr: Segment) -> Handling {
     succeeds
   }
 
-  claim if succeeds { result.says(piece.element(1), piece.element(2)) }
+  claim if succeeds { result.says(forms.given(piece, 1), forms.given(piece, 2)) }
 
   Handling {
     disposition: elements.optional_code(rdr, 1),

@@ -5,6 +5,8 @@ import ./documents { Document }
 pub const values: List<Text> = [
   "",
   " ",
+  "  ",
+  "    ",
   ">",
   "A>",
   "0",

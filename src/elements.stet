@@ -6,10 +6,10 @@ import ./rules/forms
 import ./rules/numerals
 import ./segments { Segment }
 
-// An element of any size, or none if it's absent or empty.
+// An element of any size, or none if it's absent, empty or only spaces.
 fn optional(segment: Segment, position: Int) -> Str? {
   bytes = segment.element(position)
-  if bytes.is_empty() { return none }
+  if bytes.all(byte => byte == ' ') { return none }
   if bytes.has(segment.delimiters.component) { fail segment.fault(:bad_element) }
   bytes.utf8() else panic("a segment is ASCII, apart from its delimiters")
 }
@@ -29,7 +29,7 @@ pub fn optional_text(segment: Segment, position: Int, min_size: Int, max_size: I
   claim if forms.optional(segment.piece(), position, :text(min_size, max_size)) is some(kind) {
     fails fault and fault == segment.fault(kind)
   } else {
-    succeeds and (result else "") == segment.piece().element(position) and result != ""
+    succeeds and (result else "") == forms.given(segment.piece(), position) and result != ""
   }
 
   element = try optional(segment, position)

@@ -102,7 +102,7 @@ fn Piece.raw(self, position: Int) -> Text {
 
 fn Piece.need(self, holds: Bool, code: Str) { insist(holds, code, @place) }
 
-// R7. An optional element that's absent is "".
+// R7. An optional element that's absent or only spaces is "".
 fn Piece.text(
   self,
   position: Int,
@@ -110,7 +110,7 @@ fn Piece.text(
   high: Int = Int.max_value(),
   optional: Bool = false,
 ) -> Text {
-  text = @raw(position)
+  text = if @raw(position).replace(" ", "") == "" { "" } else { @raw(position) }
   if text == "" {
     @need(optional, "missing-element")
   } else {

@@ -27,6 +27,7 @@ pub table Goods | text: Str {
   no_items      | "RDR*RT~"
   one           | "RDR*RT~BLI*UP*1*2~"
   one_respelled | "BLI*UP*1*02.0*EA~N1*ST~RDR*RT~"
+  one_spaced    | "RDR*RT* ~BLI*UP*1*2*  ~RDR*  *    ~"
   two           | "RDR*RT~BLI*UP*1*2~BLI*VN*2*.5*LB~RDR*SC*DM~"
   two_swapped   | "RDR*RT~BLI*VN*2*.5*LB~RDR*SC*DM~BLI*UP*1*2~"
 }

@@ -10,13 +10,19 @@ pub spec type Form =
   | quantity
   | date
 
+// An element that has a form counts as empty if it's only spaces.
+pub spec fn given(piece: Piece, position: Int) -> [u8] {
+  element = piece.element(position)
+  if (every byte in element { byte == ' ' }) { [] } else { element }
+}
+
 // This and the next return none if the element has no fault.
 pub spec fn required(piece: Piece, position: Int, form: Form) -> Kind? {
-  if piece.element(position).size == 0 { :missing_element } else { optional(piece, position, form) }
+  if given(piece, position).size == 0 { :missing_element } else { optional(piece, position, form) }
 }
 
 pub spec fn optional(piece: Piece, position: Int, form: Form) -> Kind? {
-  element = piece.element(position)
+  element = given(piece, position)
   is_good = has_form(element, form) and not element.has(piece.delimiters.component)
   if element.size == 0 or is_good { none } else { :bad_element }
 }

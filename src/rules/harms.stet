@@ -66,7 +66,7 @@ pub proof fn no_item_is_incomplete(all: [Piece], bli: Int) {
 
   spec entry = returns.entry_at(all, bli)
   claim is_visible(entry.qualifier) and is_visible(entry.product)
-  claim is_visible(entry.reference)
+  claim is_visible(entry.reference) by { has_a_reference(all, bli) }
   claim entry.quantity > 0 and is_visible(entry.unit)
   claim is_visible(entry.disposition)
 
@@ -157,6 +157,18 @@ proof fn is_in_a_set(all: [Piece], at: Int) {
   claim all[st].id is :st and every between in st..=at { all[between].id is not :se }
 
   if all[at - 1].id is not :st { is_in_a_set(all, at - 1) }
+}
+
+// Walks back to the set's BGN, where a missing reference would have been found.
+proof fn has_a_reference(all: [Piece], at: Int) {
+  require reconciles(all), returns.is_sound_before(all, all.size)
+  require 0 <= at < all.size, is_content(all[at].id)
+  decreases at
+  claim is_visible(all[latest(all, at + 1, :bgn)].element(2))
+
+  prove fault_at(all, at) is none and returns.fault_at(all, at) is none
+
+  if all[at].id is not :bgn { has_a_reference(all, at - 1) }
 }
 
 proof fn finds_a_near_rdr(all: [Piece], start: Int, position: Int) {

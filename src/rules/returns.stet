@@ -4,7 +4,7 @@
 // itself, from the segments around its BLI. `all` is the segments of an input whose envelopes
 // reconcile, and `at` counts from 0.
 import ../faults { Fault, Kind }
-import ./forms { optional, required }
+import ./forms { given, optional, required }
 import ./nesting { id_before }
 import ./numerals
 import ./splitting { Piece, latest }
@@ -45,7 +45,7 @@ pub spec fn entry_at(all: [Piece], at: Int) -> Entry {
     qualifier: bli.element(1),
     product: bli.element(2),
     quantity: numerals.thousandths_in(bli.element(3)) else 0,
-    unit: if bli.element(4).is_empty() { "EA" } else { bli.element(4) },
+    unit: unit(bli),
     disposition: own_or_default(all, at, 1),
     reason: own_or_default(all, at, 2),
   }
@@ -91,6 +91,11 @@ pub spec fn sender(all: [Piece], at: Int) -> [u8] {
   all[latest(all, at, :isa)].element(6).trim_end_chars(" ")
 }
 
+// R12.
+pub spec fn unit(bli: Piece) -> [u8] {
+  if given(bli, 4).is_empty() { "EA" } else { bli.element(4) }
+}
+
 // R14. An element of the RDR of the item at `at`, or else of its set's.
 pub spec fn own_or_default(all: [Piece], at: Int, position: Int) -> [u8] {
   require 0 <= at < all.size
@@ -103,9 +108,10 @@ pub spec fn own_or_default(all: [Piece], at: Int, position: Int) -> [u8] {
 pub spec fn rdr_element(all: [Piece], at: Int, position: Int) -> [u8] {
   require 0 <= at
   decreases all.size - at
+  claim result.is_empty() or any byte in result { byte != ' ' }
 
   if at >= all.size or all[at].id is :bli | :se { return [] }
-  if all[at].id is :rdr { all[at].element(position) } else { rdr_element(all, at + 1, position) }
+  if all[at].id is :rdr { given(all[at], position) } else { rdr_element(all, at + 1, position) }
 }
 
 pub spec fn is_sound_before(all: [Piece], end: Int) -> Bool {
