@@ -191,6 +191,37 @@ test "the given examples of --open --totals" with scenarios {
   })
 }
 
+test "a padded reference finds its return, and a leading space or a small letter doesn't"
+    with scenarios {
+  input = with_sets([
+    "BGN*00*R1*20240115~RDR*RT*DM~BLI*UP*111*2~",
+    "BGN*00*{"R2".pad_end(30)}*20240115~RDR*RT*DM~BLI*UP*111*3~",
+    "BGN*00*R3*20240115~RDR*RT*DM~BLI*UP*111*4~",
+    "BGN*05*R1 *20240116~RDR*RT*DM~BLI*UP*111*5~",
+    "BGN*01*R2*20240116~",
+    "BGN*01* R3*20240116~",
+    "BGN*01*r3*20240116~",
+  ])
+  stdout = "SHOP\tR3\t00\t2024-01-15\tUP\t111\t4\tEA\tRT\tDM\n"
+    + "SHOP\tR1\t05\t2024-01-16\tUP\t111\t5\tEA\tRT\tDM\n"
+  row = "RT\tEA\t2\t9\n"
+  with_tool(() => {
+    expect run_command("--open", input: input) == CommandResult { stdout }
+    expect run_command("--open --totals", input: input) == CommandResult { stdout: row }
+  })
+}
+
+test "a reference is listed without its trailing spaces, and a product with them" with scenarios {
+  input = with_sets([
+    "BGN*00*R1  *20240115~RDR*RT*DM~BLI*UP*111*2*  ~RDR*  *  ~BLI*VN*AB-2 *1.5* ~RDR*SC*     ~",
+  ])
+  stdout = "SHOP\tR1\t00\t2024-01-15\tUP\t111\t2\tEA\tRT\tDM\n"
+    + "SHOP\tR1\t00\t2024-01-15\tVN\tAB-2 \t1.5\tEA\tSC\tDM\n"
+  with_tool(() => {
+    expect run_command("", input: input) == CommandResult { stdout }
+  })
+}
+
 test "open totals sort by disposition and then unit, whatever the purpose" with scenarios {
   input = with_sets([
     "BGN*00*A*20240115~RDR*aa~BLI*UP*1*1~BLI*UP*1*2*LB~RDR*ZZ~",
