@@ -536,6 +536,16 @@ test "one return's notices end as the model says" (notices: List<Sent>) with sce
   with_tool(() => expect_as_modeled(traffic.write(history)))
 }
 
+test "P13: padding references with spaces changes no answer" (notices: List<Sent>) with scenarios {
+  padded = traffic.write(notices)
+  plain = traffic.write(notices.map(sent => Sent { ..sent, padding: 0 }))
+  with_tool(
+    () => for options in model.all_options {
+      expect run_command(options, input: padded) == run_command(options, input: plain)
+    }
+  )
+}
+
 test "P6: inputs with edited segments end as the model says" (
   steps: List<Step>,
   edits: List<Edit>,

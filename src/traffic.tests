@@ -32,21 +32,25 @@ pub table Goods | text: Str {
   two_swapped   | "RDR*RT~BLI*VN*2*.5*LB~RDR*SC*DM~BLI*UP*1*2~"
 }
 
+// The spaces after a reference of two characters, which may fill its 30.
+pub type Padding = Int where 0 <= it <= 28
+
 pub data Sent {
   sender: Sender,
   is_test: Bool,
   is_second_return: Bool,
+  padding: Padding,
   purpose: Purpose,
   day: Day,
   goods: Goods,
 }
 
 pub fn Sent.reference(self) -> Str {
-  if @is_second_return { "R1 " } else { "R1" }
+  if @is_second_return { "r1" } else { "R1" }
 }
 
 fn Sent.body(self) -> Text {
-  "BGN*{@purpose.text}*{@reference()}*{@day.text}~{@goods.text}"
+  "BGN*{@purpose.text}*{@reference()}{" ".repeat(@padding)}*{@day.text}~{@goods.text}"
 }
 
 // Neighbors share an interchange where they can.
