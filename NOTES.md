@@ -28,6 +28,7 @@
 11. With one FILE or none, the rules for several files change no answer, and no failure names a file.
 12. Once a return is cancelled, `--open` lists nothing for it unless a later replacement opens it.
 13. No item is ever listed or totalled with a blank disposition or unit.
+14. Padding a reference with trailing spaces, within its 30 characters, never changes an answer.
 
 ## Other rules that a user would notice
 - Every argument that starts with `-`, apart from `-`, `--totals`, `--open` and `--status`, is an

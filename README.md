@@ -111,6 +111,8 @@ src/rules/ could restate the spec wrongly, so its rules are also proved to preve
   input order. An open return has all the items of just one of its notices listed, once each (P7).
   What other returns' notices say can't change a return's state or items (P8). Once a return is
   cancelled, only a later replacement's items can be listed for it (P11).
+- **References** (src/rules/padding_harms.stet). Padding references with spaces, up to 30
+  characters, changes no fault in the envelopes or the contents, no notice and no item (P13).
 - **Several files** (src/rules/joining_harms.stet). One file alone is judged by the rules for a
   single input. No accepted file changes how another is split. A file that ends inside an
   interchange is never accepted, and no valid file after it gets the blame.
@@ -133,6 +135,8 @@ These are only tested.
   and leaves out that losing a header changes how the bytes after it are split.
 - That adding or removing other returns' notices leaves a return as it is (P8). The proof of P8
   covers only changes that leave the return's own notices at the same segment numbers.
+- That padding a reference's bytes leaves a whole run's answer as it is (P13). The proof is about
+  the list of segments, and leaves out how the bytes are split and divided among files.
 - That the program can't crash or hang while it reads the files or prints.
 - Time and memory. The proofs suppose that memory doesn't run out, and rely on the standard
   library's claims.

@@ -268,11 +268,11 @@ fn read_beginning(bgn: Segment) -> (Code, Str, time.Date) {
 
   claim if succeeds {
     result.0.bytes() == piece.element(1)
-      and result.1 == piece.element(2)
+      and result.1 == returns.reference(piece)
       and items.date_number(result.2) == forms.number(piece, 3)
   }
 
-  (elements.code(bgn, 1), elements.text(bgn, 2, 1, 30), elements.date(bgn, 3))
+  (elements.code(bgn, 1), elements.text(bgn, 2, 1, 30).trim_end_chars(" "), elements.date(bgn, 3))
 }
 
 fn read_item_line(bli: Segment) -> ItemLine {

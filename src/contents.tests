@@ -12,11 +12,11 @@ fn verdict(bodies: [Str]) -> Text {
 // The verdict on a set whose BGN is segment 4, so that `body` starts at segment 5.
 fn after_bgn(body: Str) -> Text { verdict([bgn + body]) }
 
-test "an item has its set's details, and its sender loses only trailing spaces" {
+test "an item has its set's details, and its sender and reference lose only trailing spaces" {
   input = with_sets(["BGN*13* R 1 *00010203~BLI*UP*111*1.5*LB~RDR*RT*DMG~"])
     .replace("*SHOP           *", "* MY SHOP       *")
   [item] = read(input).items else panic("there's one item")
-  expect item.notice.sender == " MY SHOP" and item.notice.reference == " R 1 "
+  expect item.notice.sender == " MY SHOP" and item.notice.reference == " R 1"
   expect item.notice.purpose == Code("13") and "{item.notice.date}" == "0001-02-03"
   expect item.qualifier == Code("UP") and item.product == "111"
   expect item.quantity == 1500 and item.unit == Code("LB")
@@ -62,6 +62,11 @@ test "a BGN's elements have to be there, in their forms" {
   expect verdict([missing]) == "missing-element 4"
   expect verdict([malformed]) == "bad-element 4"
   expect verdict(["BGN*00*{"R".repeat(30)}*20240115~"]) == ""
+}
+
+test "a reference's trailing spaces count toward its 30 characters" {
+  expect verdict(["BGN*00*{"R".pad_end(30)}*20240115~"]) == ""
+  expect verdict(["BGN*00*{"R".pad_end(31)}*20240115~"]) == "bad-element 4"
 }
 
 test "the date has to be real" {

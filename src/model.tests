@@ -201,7 +201,7 @@ fn read_lines(pieces: [Piece]) -> List<Line> {
       "ISA" => sender = piece.raw(6).trim_end()
       "BGN" => {
         purpose = piece.text(1, 2, 2)
-        heading = [sender, piece.text(2, 1, 30), purpose, date(piece)]
+        heading = [sender, piece.text(2, 1, 30).trim_end(), purpose, date(piece)]
         piece.need(previous == "ST", "duplicate")
         defaults = ["", ""]
       }
@@ -273,7 +273,7 @@ fn total(lines: [Line], fields: [Int]) -> List<Line> {
   })
 }
 
-// `key` is ISA05, ISA06 and BGN02, and `place` is the BGN's.
+// `key` is ISA05, ISA06 and the reference, and `place` is the BGN's.
 type Notice { key: List<Text>, place: Text, purpose: Text, date: Text, lines: List<Line> = [] }
 
 // R16. It deals the lines out to their sets, and leaves out the tests.
@@ -283,7 +283,7 @@ fn read_notices(pieces: [Piece], lines: [Line]) -> List<Notice> {
     if piece.raw(0) == "ISA" { header = at }
     is_real = pieces[header].raw(15) != "T"
     if piece.raw(0) == "BGN" and is_real {
-      key: List<Text> = [pieces[header].raw(5), pieces[header].raw(6), piece.raw(2)]
+      key: List<Text> = [pieces[header].raw(5), pieces[header].raw(6), piece.raw(2).trim_end()]
       notices.push(Notice { key, place: piece.place, purpose: piece.raw(1), date: date(piece) })
     }
 

@@ -18,7 +18,7 @@ pub type State = open(Transaction) | cancelled | unclear(segment: Size)
 
 pub data Return { key: ReturnKey, state: State, latest: time.Date, notices: Size }
 
-// ISA05, ISA06 and BGN02. ISA06 has a fixed width, so trimming it has made no two senders alike.
+// ISA05, and ISA06 and BGN02 without their trailing spaces.
 pub data ReturnKey { sender_qualifier: Code, sender: Str, reference: Str }
 
 // These three are what claims compare with the spec.

@@ -77,17 +77,18 @@ test "items differ by any of their six fields, their number or their order" {
   expect after([notice("00", 1, one + two), notice("00", 2, other)]) == "unclear 1"
 }
 
-test "a return is its exact ISA05, ISA06 and BGN02, and a test belongs to none" {
+test "a return is its exact ISA05, sender and reference, and a test belongs to none" {
   opened = with_sets([notice("00", 1)])
   cancelled = with_sets([notice("01", 2)]).replace("000000001", "000000002")
   (from, to) = each(
     ("*ZZ*SHOP", "*zz*SHOP"),
     ("*SHOP  ", "* SHOP "),
     ("*SHOP  ", "*shop  "),
-    ("*R1*", "*R1 *"),
+    ("*R1*", "* R1*"),
     ("*R1*", "*r1*"),
   )
   expect verdict(opened + cancelled.replace(from, to)) == "open 0, cancelled"
+  expect verdict(opened + cancelled.replace("*R1*", "*R1 *")) == "cancelled"
   expect verdict(opened + cancelled.replace("DEPOT", "OTHER")) == "cancelled"
   expect verdict(opened + cancelled.replace("*P*>", "*T*>")) == "open 0"
 }

@@ -164,7 +164,7 @@ proof fn has_a_reference(all: [Piece], at: Int) {
   require reconciles(all), returns.is_sound_before(all, all.size)
   require 0 <= at < all.size, is_content(all[at].id)
   decreases at
-  claim is_visible(all[latest(all, at + 1, :bgn)].element(2))
+  claim is_visible(returns.reference(all[latest(all, at + 1, :bgn)]))
 
   prove fault_at(all, at) is none and returns.fault_at(all, at) is none
 

@@ -1,5 +1,6 @@
 // Padding a reference with spaces must never change an answer (P13). As in harms.stet, this checks
 // the rules, since a mistake in them would otherwise be proved of the code too.
+import ../segments { Id }
 import ./nesting
 import ./returns
 import ./splitting { Piece, latest }
@@ -27,8 +28,84 @@ spec fn has_padding(bgn: Piece, padded: Piece) -> Bool {
 // Every answer is worked out from the faults, the notices and the items.
 pub proof fn no_padding_matters(all: [Piece], padded: [Piece], end: Int) {
   require is_padded(all, padded), 0 <= end <= all.size
+  decreases end
   claim every at in 0..end { nesting.fault_at(padded, at) == nesting.fault_at(all, at) }
   claim every at in 0..end { returns.fault_at(padded, at) == returns.fault_at(all, at) }
   claim returns.headings(padded, end) == returns.headings(all, end)
   claim returns.entries(padded, end) == returns.entries(all, end)
+
+  if end > 0 {
+    no_padding_matters(all, padded, end - 1)
+    nests_alike(all, padded, end - 1)
+    reads_alike(all, padded, end - 1)
+  }
+}
+
+// The rest of this file is only steps toward that.
+
+proof fn nests_alike(all: [Piece], padded: [Piece], at: Int) {
+  require is_padded(all, padded), 0 <= at < all.size
+  claim nesting.fault_at(padded, at) == nesting.fault_at(all, at)
+
+  looks_back_alike(all, padded, at)
+  prove every id: Id {
+    if id is not :bgn { nesting.peers(padded, at, id) == nesting.peers(all, at, id) }
+  } by {
+    filters_alike(all, padded, 0, at, id)
+    filters_alike(all, padded, latest(all, at, :isa), at, id)
+    filters_alike(all, padded, latest(all, at, :gs), at, id)
+  }
+}
+
+proof fn reads_alike(all: [Piece], padded: [Piece], at: Int) {
+  require is_padded(all, padded), 0 <= at < all.size
+  claim returns.fault_at(padded, at) == returns.fault_at(all, at)
+  claim returns.heading_at(padded, at) == returns.heading_at(all, at)
+  claim if all[at].id is :bli { returns.entry_at(padded, at) == returns.entry_at(all, at) }
+
+  looks_back_alike(all, padded, at)
+  prove every start in 0..=all.size {
+    every position in 1..=2 {
+      returns.rdr_element(padded, start, position) == returns.rdr_element(all, start, position)
+    }
+  } by {
+    looks_ahead_alike(all, padded, start)
+  }
+
+  keeps_its_reference(all[at], padded[at])
+  keeps_its_reference(all[latest(all, at, :bgn)], padded[latest(all, at, :bgn)])
+  looks_back_alike(all, padded, returns.owner(all, at))
+}
+
+proof fn keeps_its_reference(piece: Piece, padded: Piece) {
+  require padded == piece or has_padding(piece, padded)
+  claim returns.reference(padded) == returns.reference(piece)
+  claim returns.element_fault(padded) == returns.element_fault(piece)
+}
+
+proof fn looks_back_alike(all: [Piece], padded: [Piece], at: Int) {
+  require is_padded(all, padded), 0 <= at <= all.size
+  decreases at
+  claim every id: Id { latest(padded, at, id) == latest(all, at, id) }
+
+  if at > 0 { looks_back_alike(all, padded, at - 1) }
+}
+
+proof fn looks_ahead_alike(all: [Piece], padded: [Piece], at: Int) {
+  require is_padded(all, padded), 0 <= at <= all.size
+  decreases all.size - at
+  claim every position in 1..=2 {
+    returns.rdr_element(padded, at, position) == returns.rdr_element(all, at, position)
+  }
+
+  if at < all.size { looks_ahead_alike(all, padded, at + 1) }
+}
+
+proof fn filters_alike(all: [Piece], padded: [Piece], start: Int, end: Int, id: Id) {
+  require is_padded(all, padded), 0 <= start <= end <= all.size, id is not :bgn
+  decreases end
+  claim padded[start..end].filter(piece => piece.id == id)
+    == all[start..end].filter(piece => piece.id == id)
+
+  if start < end { filters_alike(all, padded, start, end - 1, id) }
 }

@@ -39,7 +39,7 @@ pub spec fn entry_at(all: [Piece], at: Int) -> Entry {
   Entry {
     notice: latest(all, at, :bgn) + 1,
     sender: sender(all, at),
-    reference: bgn.element(2),
+    reference: reference(bgn),
     purpose: bgn.element(1),
     date: forms.number(bgn, 3),
     qualifier: bli.element(1),
@@ -79,7 +79,7 @@ pub spec fn heading_at(all: [Piece], at: Int) -> Heading {
     sender_qualifier: isa.element(5),
     sender: sender(all, at),
     is_test: isa.element(15) == "T",
-    reference: bgn.element(2),
+    reference: reference(bgn),
     purpose: bgn.element(1),
     date: forms.number(bgn, 3),
   }
@@ -90,6 +90,9 @@ pub spec fn sender(all: [Piece], at: Int) -> [u8] {
 
   all[latest(all, at, :isa)].element(6).trim_end_chars(" ")
 }
+
+// R11.
+pub spec fn reference(bgn: Piece) -> [u8] { bgn.element(2).trim_end_chars(" ") }
 
 // R12.
 pub spec fn unit(bli: Piece) -> [u8] {
