@@ -282,6 +282,17 @@ test "a test gives a return no line, no place in the order, no date and no count
   })
 }
 
+test "a test that's marked with a small t cancels no real return, and opens none" with scenarios {
+  tests = later_sets(2, ["BGN*01*R1*20240116~", "BGN*00*R9*20240116~RDR*RT*DM~BLI*UP*111*99~"])
+  input = with_sets(["BGN*00*R1*20240115~RDR*RT*DM~BLI*UP*111*2~"])
+    + tests.replace("*P*>", "*t*>")
+    + later_sets(3, ["BGN*00*R2*20240116~RDR*RT*DM~BLI*UP*111*5~"]).replace("*P*>", "*I*>")
+  stdout = "RT\tEA\t2\t7\n"
+  with_tool(() => {
+    expect run_command("--open --totals", input: input) == CommandResult { stdout }
+  })
+}
+
 test "the given examples of faults" with scenarios {
   one_item = with_sets(["{bgn}BLI*UP*111*1~RDR*RT~"])
   with_tool(() => {
