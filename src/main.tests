@@ -293,6 +293,28 @@ test "a test that's marked with a small t cancels no real return, and opens none
   })
 }
 
+test "with any ISA15, notices count as if they were real, or for T and t as if never sent"
+    with scenarios {
+  mark = Char(u8(each(32..=126)))
+  if mark is '*' | '>' | '~' { return }  // A header's elements can't hold its delimiters.
+
+  first = with_sets(["{bgn}RDR*RT~BLI*UP*1*1~", "BGN*00*R2*20240115~RDR*RT~BLI*UP*2*2~"])
+  second = later_sets(2, [
+    "BGN*01*R1*20240116~",
+    "BGN*05*R2*20240116~RDR*RT~BLI*UP*2*4~",
+    "BGN*00*R3*20240116~RDR*RT~BLI*UP*3*8~",
+  ])
+  marked = first + second.replace("*P*>", "*{mark}*>")
+  counted = if mark is 'T' | 't' { first } else { first + second }
+  with_tool(
+    () => for options in ["--open", "--open --totals", "--status"] {
+      expected = run_command(options, input: counted)
+      expect expected.exit_code == 0 and run_command(options, input: marked) == expected
+      expect modeled([model.File { name: "-", bytes: marked.bytes }], options) == expected
+    }
+  )
+}
+
 test "the given examples of faults" with scenarios {
   one_item = with_sets(["{bgn}BLI*UP*111*1~RDR*RT~"])
   with_tool(() => {
