@@ -43,5 +43,4 @@
 - A second BGN or RDR has its elements checked before it is called a `duplicate`.
 - An RDR with no elements still counts as the one RDR of its item or set.
 - An ISA06 of only spaces prints as an empty sender.
-- Only a capital `T` in ISA15 marks a test. Any other value, such as `t` or `I`, counts as real.
 - ISA05 isn't printed, so two returns that differ only in it show the same sender and reference.

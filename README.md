@@ -149,8 +149,9 @@ These are only tested.
   `--open` and `--status`, P4 has one example.
 - Command lines of up to three arguments are tried with every mix of six kinds of argument, and
   so is every mix of up to three options, with FILE in each place.
-- Every purpose is tried after every state. The model is also compared on generated notices that
-  share returns, dates and items, and P8 is tried with other notices mixed in among a return's.
+- Every purpose is tried after every state, and every value of ISA15 is tried. The model is also
+  compared on generated notices that share returns, dates and items, and P8 is tried with other
+  notices mixed in among a return's.
 - Several files are compared with the model when they're good, when they're damaged and when one
   input is divided at each of its bytes. Good ones are also compared with themselves joined (P10).
 - Opening a file, reading it and reading standard input are each made to fail for every reason that

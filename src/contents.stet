@@ -21,7 +21,7 @@ type Origin { qualifier: Code, sender: Str, is_test: Bool }
 spec fn Origin.is_from(self, isa: Piece) -> Bool {
   @qualifier.bytes() == isa.element(5)
     and @sender == isa.element(6).trim_end_chars(" ")
-    and @is_test == (isa.element(15) == "T")
+    and @is_test == returns.is_test(isa)
 }
 
 // What a BLI says, and its segment's number.
@@ -247,7 +247,7 @@ fn read_origin(isa: Segment) -> Origin {
   Origin {
     qualifier: Code(header_text(isa, 5)),
     sender: header_text(isa, 6).trim_end_chars(" "),
-    is_test: header_text(isa, 15) == "T",
+    is_test: header_text(isa, 15) is "T" | "t",
   }
 }
 

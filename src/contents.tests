@@ -42,12 +42,12 @@ test "every set is kept with its own items, even if it has none" {
     == ["a b", "", "c"]
 }
 
-test "a notice has its own interchange's ISA05, and is a test only if its ISA15 is T" {
+test "a notice has its own interchange's ISA05, and is a test only if its ISA15 is T or t" {
   usage = each("T", "P", "t", "I", " ")
   usual = with_sets([bgn])
   input = usual.replace("*ZZ*SHOP", "*01*SHOP").replace("*P*>", "*{usage}*>") + usual
   expect read(input).sets.map(set => (set.notice.sender_qualifier, set.notice.is_test))
-    == [(Code("01"), usage == "T"), (Code("ZZ"), false)]
+    == [(Code("01"), usage is "T" | "t"), (Code("ZZ"), false)]
 }
 
 test "a set begins with its one BGN" {

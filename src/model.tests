@@ -281,7 +281,7 @@ fn read_notices(pieces: [Piece], lines: [Line]) -> List<Notice> {
   var notices = List<Notice>(), header = 0, dealt = 0
   for at, piece in pieces {
     if piece.raw(0) == "ISA" { header = at }
-    is_real = pieces[header].raw(15) != "T"
+    is_real = pieces[header].raw(15).upper_ascii() != "T"
     if piece.raw(0) == "BGN" and is_real {
       key: List<Text> = [pieces[header].raw(5), pieces[header].raw(6), piece.raw(2).trim_end()]
       notices.push(Notice { key, place: piece.place, purpose: piece.raw(1), date: date(piece) })

@@ -78,7 +78,7 @@ pub spec fn heading_at(all: [Piece], at: Int) -> Heading {
     segment: at + 1,
     sender_qualifier: isa.element(5),
     sender: sender(all, at),
-    is_test: isa.element(15) == "T",
+    is_test: is_test(isa),
     reference: reference(bgn),
     purpose: bgn.element(1),
     date: forms.number(bgn, 3),
@@ -90,6 +90,9 @@ pub spec fn sender(all: [Piece], at: Int) -> [u8] {
 
   all[latest(all, at, :isa)].element(6).trim_end_chars(" ")
 }
+
+// R16.
+pub spec fn is_test(isa: Piece) -> Bool { isa.element(15) == "T" or isa.element(15) == "t" }
 
 // R11.
 pub spec fn reference(bgn: Piece) -> [u8] { bgn.element(2).trim_end_chars(" ") }
