@@ -10,7 +10,8 @@
 
 ## Rules that must always hold
 1. Nothing is printed unless the whole input is valid. A failure is one listed line on standard
-   error, whatever the bytes and the files' names were.
+   error, whatever the bytes and the files' names were. The exception is running out of memory,
+   which exits 102 and writes several lines, starting `stopped: Memory`.
 2. A file that has lost a segment, or whose trailer disagrees with its envelope, is never accepted.
 3. The plain listing has every returned item once, in order. In any listing, an item has its own
    disposition and reason or else its own set's defaults, and never another item's or another set's.

@@ -22,7 +22,8 @@ An item's fields are sender, reference, purpose, date, product qualifier, produc
 disposition and reason. A total's are purpose, disposition, unit, number of items and quantity.
 
 An input of the full 64 MiB takes up to about 2.5 seconds, with any options. The most items that fit
-take 400 MB of memory, the most returns 600 MB, and the most rows of totals 730 MB.
+take 400 MB of memory, the most returns 600 MB, and the most rows of totals 730 MB. If memory runs
+out, it exits 102 and writes several lines to standard error, starting `stopped: Memory`.
 
 ## What is still coming back
 Senders replace, cancel and resend their notices, and send tests. The plain listing and `--totals`
@@ -139,7 +140,7 @@ These are only tested.
   the list of segments, and leaves out how the bytes are split and divided among files.
 - That the program can't crash or hang while it reads the files or prints.
 - Time and memory. The proofs suppose that memory doesn't run out, and rely on the standard
-  library's claims.
+  library's claims. Memory use, and the failure when it runs out, were only tried by hand.
 
 ## Tested
 - Each rule has examples, and the whole program is compared with a plain model of the spec on valid
