@@ -1,12 +1,7 @@
 # Notes
 
 ## Open questions about the spec
-- **May a segment or an interchange run on from one FILE into the next?** The files are "one input"
-  (R20), but only good files have to act as if joined (P10). As built it may not, because of rule 2
-  below, and so that a file that was cut short is blamed, and not the good one after it. A file that
-  ends inside a segment is `truncated`, one that ends inside an envelope is `unclosed` at its own
-  last segment, and one that doesn't start with an ISA is `no-header`. So the pieces of an
-  interchange that was divided among files still have to be joined and piped in.
+None.
 
 ## Rules that must always hold
 1. Nothing is printed unless the whole input is valid. A failure is one listed line on standard
