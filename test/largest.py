@@ -74,6 +74,7 @@ expect("a sum that a float would round", largest_sum, ["--totals"], [row])
 # The input has these in falling order, so that the program has to sort them all.
 characters = sorted(set(range(32, 127)) - set(b"*>~"))
 codes = [bytes(pair) for pair in itertools.product(characters, repeat=2)]
+codes.remove(b"  ")  # It counts as no code.
 every_unit = b"".join(b"BLI*UP*1*1*%s~" % unit for unit in reversed(codes))
 dispositions = codes[:565]
 sets = [
@@ -106,7 +107,7 @@ def notices(bodies):
 
 
 names = (bytes(name) for size in [1, 2, 3, 4] for name in itertools.product(characters, repeat=size))
-references = list(itertools.islice(names, 1_410_000))
+references = list(itertools.islice((name for name in names if not name.endswith(b" ")), 1_410_000))
 most_returns = notices(b"BGN*00*%s*20240115~" % reference for reference in references)
 lines = (b"SHOP\t%s\topen\t2024-01-15\t1\n" % reference for reference in references)
 expect("the most returns", most_returns, ["--status"], lines)
@@ -127,3 +128,14 @@ copies = notices([long] + [BGN.replace(b"*00*", b"*07*")] * 770_000)
 expect("many copies", copies, ["--open", "--totals"], [b"RT\tEA\t3000000\t3000000\n"])
 disputes = notices([long] + [BGN] * 770_000)
 expect("many disputes", disputes, ["--open"], error=b"error: unclear at segment 3000008\n")
+
+# Spaces count as empty however many there are.
+blank_unit = one_set(BGN + b"RDR*RT~BLI*UP*1*1*" + b" " * (LIMIT - 300) + b"~")
+expect("the longest blank element", blank_unit, [], [line])
+
+# These are all one return, whose last notice is an original after a cancellation.
+padded = notices(
+    b"BGN*%s*R%s*20240115~" % (b"00" if n % 2 else b"01", b" " * (n % 30)) for n in range(1_140_000)
+)
+expect("padded references", padded, ["--status"], [b"SHOP\tR\tunclear\t2024-01-15\t1140000\n"])
+expect("their last resend", padded, ["--open"], error=b"error: unclear at segment 3420001\n")
