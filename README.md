@@ -21,9 +21,10 @@ With no FILE, or in place of `-`, it reads standard input. `stet build` builds i
 An item's fields are sender, reference, purpose, date, product qualifier, product, quantity, unit,
 disposition and reason. A total's are purpose, disposition, unit, number of items and quantity.
 
-An input of the full 64 MiB takes up to about 2.5 seconds, with any options. The most items that fit
-take 400 MB of memory, the most returns 600 MB, and the most rows of totals 730 MB. If memory runs
-out, it exits 102 and writes several lines to standard error, starting `stopped: Memory`.
+An input of the full 64 MiB takes up to about 2.5 seconds, or 4.5 for millions of rows of totals that
+come in no order. The most items that fit take 400 MB of memory, the most returns 600 MB, and the
+most rows of totals 730 MB. If memory runs out, it exits 102 and writes several lines to standard
+error, starting `stopped: Memory`.
 
 ## What is still coming back
 Senders replace, cancel and resend their notices, and send tests. The plain listing and `--totals`
@@ -148,6 +149,8 @@ These are only tested.
   program or with src/rules/, and has to stay that way, since it's what checks them both.
 - P4 and P5 are tried on generated inputs, and P4 with every allowed byte as each delimiter. With
   `--open` and `--status`, P4 has one example.
+- Each element after the header is tried as spaces, and has to give the same answer as when it's
+  empty.
 - Command lines of up to three arguments are tried with every mix of six kinds of argument, and
   so is every mix of up to three options, with FILE in each place.
 - Every purpose is tried after every state, and every value of ISA15 is tried. The model is also

@@ -1,5 +1,6 @@
-// What must never happen to a return (P7 and P8), put without the steps of R17. As in harms.stet,
-// these check the rules, since a mistake in them would otherwise be proved of the code too.
+// What must never happen to a return (P7, P8 and P11), put without the steps of R17. As in
+// harms.stet, these check the rules, since a mistake in them would otherwise be proved of the code
+// too.
 import ./histories {
   Key, by_date, is_in_input_order, items_of, key_of, notices_of, open_entries, precedes, replay,
   status,
