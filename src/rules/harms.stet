@@ -45,8 +45,6 @@ pub proof fn no_segment_can_be_lost(all: [Piece], lost: Int) {
   if is_content(all[lost].id) {
     miscounts_after(all, lost, lost + 1)
   } else if lost + 1 < all.size {
-    prove fault_at(all, lost + 1) is none
-
     // The segments on either side of an envelope's own can't follow each other.
     prove fault_at(all.without(lost), lost) == :bad_order
   }

@@ -68,8 +68,6 @@ proof fn reads_alike(all: [Piece], padded: [Piece], at: Int) {
     every position in 1..=2 {
       returns.rdr_element(padded, start, position) == returns.rdr_element(all, start, position)
     }
-  } by {
-    looks_ahead_alike(all, padded, start)
   }
 
   keeps_its_reference(all[at], padded[at])
@@ -89,16 +87,6 @@ proof fn looks_back_alike(all: [Piece], padded: [Piece], at: Int) {
   claim every id: Id { latest(padded, at, id) == latest(all, at, id) }
 
   if at > 0 { looks_back_alike(all, padded, at - 1) }
-}
-
-proof fn looks_ahead_alike(all: [Piece], padded: [Piece], at: Int) {
-  require is_padded(all, padded), 0 <= at <= all.size
-  decreases all.size - at
-  claim every position in 1..=2 {
-    returns.rdr_element(padded, at, position) == returns.rdr_element(all, at, position)
-  }
-
-  if at < all.size { looks_ahead_alike(all, padded, at + 1) }
 }
 
 proof fn filters_alike(all: [Piece], padded: [Piece], start: Int, end: Int, id: Id) {
