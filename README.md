@@ -64,7 +64,20 @@ segments from that file's start:
     error: bad-element at segment 6 in wed.edi
 
 Each file has to hold whole interchanges. A blank file is `empty-input`, and an interchange that's
-repeated in a later file is `duplicate`.
+repeated in a later file is `duplicate`, so naming a good file twice fails.
+
+## What it can't notice
+- **Dates are trusted.** A replacement with a mistyped later year outlasts a cancellation.
+- **Another ISA05 is another sender.** ISA05 is the qualifier before the sender's name, and a
+  cancellation with the wrong one cancels nothing. It isn't printed, so `--status` then shows two
+  returns with the same sender and reference.
+- **An element separator inside a product shifts the quantity and the unit.** Twelve of
+  `BOLT M8*40` are listed as 40 of `BOLT M8`, in the unit `12`.
+- **A mistyped segment ID is ignored, which can lose an item.** With `BL1` for `BLI`, the item isn't
+  listed, and its disposition can go to the item before it.
+- **A copy that disagrees is ignored.** The return keeps the items that it had.
+
+**A bad item in a cancellation or a test stops the run,** even though `--open` would never list it.
 
 ## Proved
 src/rules/ restates SPEC.md's rules and output for the prover, and the program is proved against
