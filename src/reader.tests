@@ -72,7 +72,7 @@ test "P5: a valid input fails without any one of its segments" (steps: List<Step
   expect start == whole.size
 }
 
-fn expect_as_modeled(input: [u8]) {
+fn expect_listing_as_modeled(input: [u8]) {
   expected = model.output([model.File { name: "-", bytes: input }], "") catch rejected {
     rejected.message
   }
@@ -95,7 +95,7 @@ test "every odd value in every element ends as the model says" {
     for value in 0..damage.values.size {
       var document = copy whole
       damage.apply(edit document, :set_element(u8(at), u8(position), u8(value)))
-      expect_as_modeled(documents.write(document))
+      expect_listing_as_modeled(documents.write(document))
     }
   }
 }
@@ -107,7 +107,7 @@ test "every segment copied to every place ends as the model says" {
     var document = copy whole
     damage.apply(edit document, :insert_copy(u8(source), u8(target)))
     damage.mend_counts(edit document)
-    expect_as_modeled(documents.write(document))
+    expect_listing_as_modeled(documents.write(document))
   }
 }
 
@@ -117,7 +117,7 @@ test "every byte changed to each kind of byte ends as the model says" {
   for at in 0..whole.size {
     var input = copy whole
     input[at] = byte
-    expect_as_modeled(input)
+    expect_listing_as_modeled(input)
   }
 }
 
@@ -125,7 +125,7 @@ test "an element of any text has no size limit" {
   var document = documents.build(every_kind_of_step)
   (at, position) = each((1, 1), (1, 8), (2, 1))  // GS01, GS08 and ST01
   document[at][position].add("x".repeat(100_000))
-  expect_as_modeled(documents.write(document))
+  expect_listing_as_modeled(documents.write(document))
 }
 
 // Returns the products, or else the fault's code, its segment and its file's position.
