@@ -3,10 +3,11 @@
 import server/scenarios { CommandResult, run_command }
 import ../damage { Edit }
 import ../documents { Step, every_kind_of_step }
-import ../main { monday, refusal, tuesday, with_tool }
+import ../main { refusal, with_tool }
 import ../model
 import ../samples { isa }
 import ../traffic { Sent }
+import ./files { monday, tuesday }
 
 pub fn modeled(files: [model.File], options: Str) -> CommandResult {
   (CommandResult { stdout: model.output(files, options) }) catch rejected {
