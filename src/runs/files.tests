@@ -27,32 +27,49 @@ fn with_days(scene: fn()) {
   })
 }
 
-test "the given examples of several files" with scenarios {
-  credit = later_sets(5, ["BGN*05*R1*20240115~RDR*CR~BLI*UP*111*3~"])
-  scrap = later_sets(6, ["BGN*05*R1*20240115~RDR*SC~BLI*UP*111*7~"])
-  r1 = "SHOP\tR1\t05\t2024-01-15\tUP\t111\t3\tEA\tCR\t\n"
-  r2 = "SHOP\tR2\t00\t2024-01-15\tUP\t222\t5\tEA\tRT\t\n"
-  r3 = "SHOP\tR3\t00\t2024-01-16\tVN\tAB-2\t1.5\tEA\tRT\t\n"
+const credit = later_sets(5, ["BGN*05*R1*20240115~RDR*CR~BLI*UP*111*3~"])
+
+// Monday's item of R2, which no other notice changes.
+const r2_line = "SHOP\tR2\t00\t2024-01-15\tUP\t222\t5\tEA\tRT\t\n"
+
+test "returns and totals cover all the files, with standard input in its place" with scenarios {
+  r3_line = "SHOP\tR3\t00\t2024-01-16\tVN\tAB-2\t1.5\tEA\tRT\t\n"
   with_days(() => {
-    expect run_command("--open mon.edi tue.edi") == CommandResult { stdout: r2 + r3 }
+    expect run_command("--open mon.edi tue.edi") == CommandResult { stdout: r2_line + r3_line }
     expect run_command("mon.edi --totals - tue.edi", input: credit)
       == CommandResult { stdout: "00\tRT\tEA\t3\t16.5\n05\tCR\tEA\t1\t3\n" }
-
-    scenarios.write_file("a.edi", credit)
-    scenarios.write_file("b.edi", scrap)
-    expect run_command("- b.edi a.edi --open", input: monday) == CommandResult { stdout: r2 + r1 }
   })
 }
 
-test "the given examples of failures among several files" with scenarios {
+test "notices of one date go by the order in which their files are named" with scenarios {
+  scrap = later_sets(6, ["BGN*05*R1*20240115~RDR*SC~BLI*UP*111*7~"])
+  stdout = r2_line + "SHOP\tR1\t05\t2024-01-15\tUP\t111\t3\tEA\tCR\t\n"
+  with_tool(() => {
+    scenarios.write_file("a.edi", credit)
+    scenarios.write_file("b.edi", scrap)
+    expect run_command("- b.edi a.edi --open", input: monday) == CommandResult { stdout }
+  })
+}
+
+test "a fault names its file, and counts segments from that file's start" with scenarios {
   with_days(() => {
     scenarios.write_file("again.edi", monday)
     expect run_command("mon.edi tue.edi wed.edi")
       == refusal(1, "bad-element at segment 6 in wed.edi")
-    expect run_command("wed.edi blank.edi tue.edi") == refusal(1, "empty-input in blank.edi")
     expect run_command("--status mon.edi tue.edi again.edi")
       == refusal(1, "duplicate at segment 1 in again.edi")
+  })
+}
+
+test "a blank or missing file is reported ahead of a bad item in an earlier one" with scenarios {
+  with_days(() => {
+    expect run_command("wed.edi blank.edi tue.edi") == refusal(1, "empty-input in blank.edi")
     expect run_command("--open wed.edi teu.edi mon.edi") == refusal(3, "not-found in teu.edi")
+  })
+}
+
+test "standard input may be named only once" with scenarios {
+  with_days(() => {
     expect run_command("- mon.edi -", input: tuesday) == refusal(2, "usage")
   })
 }

@@ -21,7 +21,7 @@ test "each interchange has its own delimiters" with scenarios {
   })
 }
 
-test "the given example of totals" with scenarios {
+test "totals add fractions exactly, with a row for each disposition and unit" with scenarios {
   input = "ISA|00|          |00|          |ZZ|SHOP           |ZZ|DEPOT          |240229|1200|U|"
     + "00401|000000001|0|P|:\nGS|AN|SHOP|DEPOT|20240229|1200|1|X|004010VICS\nST|180|0001\n"
     + "BGN|00|R2|20240229\nBLI|UP|1|0.1|LB\nRDR|RT\nBLI|UP|2|.2|LB\nRDR|RT\nBLI|UP|3|4\nRDR|CR\n"
@@ -58,27 +58,35 @@ test "a reference is listed without its trailing spaces, and a product with them
   })
 }
 
-test "the given examples of faults" with scenarios {
-  one_item = with_sets(["{bgn}BLI*UP*111*1~RDR*RT~"])
+// It has nine segments, and the fifth is its BLI.
+const one_item = with_sets(["{bgn}BLI*UP*111*1~RDR*RT~"])
+
+test "a wrong count is reported ahead of an earlier bad quantity" with scenarios {
+  input = one_item.replace("111*1", "111*X").replace("SE*5", "SE*4")
+  with_tool(() => expect_fault(input, "count-mismatch at segment 7"))
+}
+
+test "an envelope has to be closed, with its own control number, and not repeat one"
+    with scenarios {
+  repeated = with_sets([bgn, "BGN*00*R2*20240115~"]).replace("0002", "0001")
   with_tool(() => {
-    expect_fault(
-      one_item.replace("111*1", "111*X").replace("SE*5", "SE*4"),
-      "count-mismatch at segment 7",
-    )
+    expect_fault(one_item.replace(iea, ""), "unclosed at segment 8")
     expect_fault(one_item.replace(iea, "IEA*1*000000002~"), "control-mismatch at segment 9")
-    expect_fault(
-      with_sets(["{bgn}BLI*UP*111*1~RDR*RT~BLI*UP*222*1~"]),
-      "no-disposition at segment 7",
-    )
+    expect_fault(repeated, "duplicate at segment 6")
+  })
+}
+
+test "a set needs a real date, and each item a quantity and a disposition" with scenarios {
+  no_disposition = with_sets(["{bgn}BLI*UP*111*1~RDR*RT~BLI*UP*222*1~"])
+  with_tool(() => {
     expect_fault(with_sets(["BGN*00*R1*20230229~"]), "bad-element at segment 4")
     expect_fault(one_item.replace("111*1", "111**EA"), "missing-element at segment 5")
-    expect_fault(
-      with_sets([bgn, "BGN*00*R2*20240115~"]).replace("0002", "0001"),
-      "duplicate at segment 6",
-    )
-    expect_fault(one_item.replace(iea, ""), "unclosed at segment 8")
-    expect_fault(" \r\n", "empty-input")
+    expect_fault(no_disposition, "no-disposition at segment 7")
   })
+}
+
+test "a blank input is empty-input, which names no segment" with scenarios {
+  with_tool(() => expect_fault(" \r\n", "empty-input"))
 }
 
 test "spaces don't pass for a disposition, a reason, a unit or a reference" with scenarios {

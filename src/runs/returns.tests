@@ -7,6 +7,7 @@ import ./comparisons { modeled }
 
 fn as_test(interchange: Str) -> Text { interchange.replace("*P*>", "*T*>") }
 
+// RMA1 is replaced, RMA2 and RMA0 are cancelled, and only a test cancels RMA3.
 const week = with_sets([
   "BGN*00*RMA1*20240115~RDR*RT*DM~BLI*UP*111*10~BLI*UP*112*1~",
   "BGN*00*RMA2*20240115~RDR*RT~BLI*UP*222*5~",
@@ -19,6 +20,7 @@ const week = with_sets([
   ])
   + as_test(later_sets(3, ["BGN*00*TEST*20240117~RDR*RT~BLI*UP*111*99~", "BGN*01*RMA3*20240117~"]))
 
+// Y and Z end unclear. X was unclear too, until it was replaced.
 const muddle = with_sets([
   "BGN*00*X*20240115~RDR*RT~BLI*UP*1*1~",
   "BGN*00*X*20240116~RDR*RT~BLI*UP*1*2~",
@@ -29,7 +31,7 @@ const muddle = with_sets([
   "BGN*04*Y*20240118~",
 ])
 
-test "the given examples of --status" with scenarios {
+test "--status gives each return's state, latest date and number of notices" with scenarios {
   of_week = "SHOP\tRMA1\topen\t2024-01-16\t2\nSHOP\tRMA2\tcancelled\t2024-01-16\t2\n"
     + "SHOP\tRMA3\topen\t2024-01-15\t1\nSHOP\tRMA0\tcancelled\t2024-01-16\t1\n"
   of_muddle = "SHOP\tX\topen\t2024-01-17\t3\nSHOP\tY\tunclear\t2024-01-18\t3\n"
@@ -37,14 +39,30 @@ test "the given examples of --status" with scenarios {
   with_tool(() => {
     expect run_command("--status", input: week) == CommandResult { stdout: of_week }
     expect run_command("--status -", input: muddle) == CommandResult { stdout: of_muddle }
+  })
+}
+
+test "--status has no totals" with scenarios {
+  with_tool(() => {
     expect run_command("--status --totals", input: week) == refusal(2, "usage")
   })
 }
 
-test "the given examples of --open" with scenarios {
-  of_week = "SHOP\tRMA3\t00\t2024-01-15\tUP\t333\t2\tEA\tRT\t\n"
+test "--open lists and totals only what hasn't been replaced, cancelled or sent as a test"
+    with scenarios {
+  items = "SHOP\tRMA3\t00\t2024-01-15\tUP\t333\t2\tEA\tRT\t\n"
     + "SHOP\tRMA3\t00\t2024-01-15\tVN\tAB-2\t1.5\tLB\tSC\t\n"
     + "SHOP\tRMA1\t05\t2024-01-16\tUP\t111\t8\tEA\tRT\tDM\n"
+  rows = "RT\tEA\t2\t10\nSC\tLB\t1\t1.5\n"
+  with_tool(() => {
+    scenarios.write_file("week.edi", week)
+    expect run_command("week.edi --open") == CommandResult { stdout: items }
+    expect run_command("--totals --open", input: week) == CommandResult { stdout: rows }
+  })
+}
+
+test "resends, copies and other senders change nothing, and only a replacement reopens"
+    with scenarios {
   repeats = with_sets([
     "BGN*05*A*20240120~RDR*CR~BLI*UP*1*3~",
     "BGN*00*A*20240115~RDR*RT~BLI*UP*1*9~",
@@ -64,23 +82,24 @@ test "the given examples of --open" with scenarios {
     + "SHOP\tD\t07\t2024-01-15\tUP\t4\t4\tEA\tRT\t\n"
   not_replaced = repeats.replace("BGN*05*C", "BGN*00*C")
   with_tool(() => {
-    scenarios.write_file("week.edi", week)
-    expect run_command("week.edi --open") == CommandResult { stdout: of_week }
     expect run_command("--open", input: repeats + others) == CommandResult { stdout: of_repeats }
     expect run_command("--open", input: not_replaced + others)
       == refusal(1, "unclear at segment 33")
-    expect run_command("--open", input: muddle) == refusal(1, "unclear at segment 19")
   })
 }
 
-test "the given examples of --open --totals" with scenarios {
-  faulty =
-    with_sets(["BGN*04*R1*20240115~"]) + as_test(later_sets(2, ["BGN*00*R2*20240115~BLI*UP*1*1~"]))
-  stdout = "RT\tEA\t2\t10\nSC\tLB\t1\t1.5\n"
+test "--open fails at the notice that turned a return unclear, with --totals too" with scenarios {
   with_tool(() => {
-    expect run_command("--totals --open", input: week) == CommandResult { stdout }
+    expect run_command("--open", input: muddle) == refusal(1, "unclear at segment 19")
     expect run_command("--open --totals", input: muddle) == refusal(1, "unclear at segment 19")
-    expect run_command("--open --totals", input: faulty)
+  })
+}
+
+test "a bad item in a test stops the run, ahead of an earlier unclear return" with scenarios {
+  input =
+    with_sets(["BGN*04*R1*20240115~"]) + as_test(later_sets(2, ["BGN*00*R2*20240115~BLI*UP*1*1~"]))
+  with_tool(() => {
+    expect run_command("--open --totals", input: input)
       == refusal(1, "no-disposition at segment 12")
   })
 }
