@@ -1,4 +1,4 @@
-import ./samples { bgn, with_sets }
+import ./samples { Header, bgn, with_sets }
 
 // Returns each item's product, unit, disposition and reason, or else the fault's code and segment.
 fn verdict(bodies: [Str]) -> Text {
@@ -13,8 +13,8 @@ fn verdict(bodies: [Str]) -> Text {
 fn after_bgn(body: Str) -> Text { verdict([bgn + body]) }
 
 test "an item has its set's details, and its sender and reference lose only trailing spaces" {
-  input = with_sets(["BGN*13* R 1 *00010203~BLI*UP*111*1.5*LB~RDR*RT*DMG~"])
-    .replace("*SHOP           *", "* MY SHOP       *")
+  input =
+    Header { sender: " MY SHOP" }.with_sets(["BGN*13* R 1 *00010203~BLI*UP*111*1.5*LB~RDR*RT*DMG~"])
   [item] = read(input).items else panic("there's one item")
   expect item.notice.sender == " MY SHOP" and item.notice.reference == " R 1"
   expect item.notice.purpose == Code("13") and "{item.notice.date}" == "0001-02-03"
@@ -24,7 +24,7 @@ test "an item has its set's details, and its sender and reference lose only trai
 }
 
 test "a header's elements that have no form may be only spaces" {
-  input = with_sets([bgn]).replace("*ZZ*SHOP", "*  *    ")
+  input = Header { sender_qualifier: "  ", sender: "" }.with_sets([bgn])
   [set] = read(input).sets else panic("there's one set")
   expect set.notice.sender_qualifier == Code("  ") and set.notice.sender == ""
 }
@@ -44,8 +44,7 @@ test "every set is kept with its own items, even if it has none" {
 
 test "a notice has its own interchange's ISA05, and is a test only if its ISA15 is T or t" {
   usage = each("T", "P", "t", "I", " ")
-  usual = with_sets([bgn])
-  input = usual.replace("*ZZ*SHOP", "*01*SHOP").replace("*P*>", "*{usage}*>") + usual
+  input = Header { sender_qualifier: "01", usage }.with_sets([bgn]) + with_sets([bgn])
   expect read(input).sets.map(set => (set.notice.sender_qualifier, set.notice.is_test))
     == [(Code("01"), usage is "T" | "t"), (Code("ZZ"), false)]
 }

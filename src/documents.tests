@@ -1,4 +1,5 @@
 // Builds valid inputs from generated steps. There are few values, so that items often share a row.
+import ./samples { Header }
 
 pub table Word | text: Str {
   upper        | "RT"
@@ -39,6 +40,7 @@ pub const every_kind_of_step: List<Step> = [
 pub type Document = List<List<Text>>
 
 type Builder {
+  first_control: Int,
   segments: Document = [],
   interchanges: Int = 0,
   groups: Int = 0,
@@ -47,8 +49,9 @@ type Builder {
   has_default: Bool = false,
 }
 
-pub fn build(steps: [Step]) -> Document {
-  var builder = Builder {}
+// `first_control` is the first interchange's control number, and the others count on from it.
+pub fn build(steps: [Step], first_control: Int = 1) -> Document {
+  var builder = Builder { first_control }
   builder.open(:interchange, :upper, none)
   for step in steps {
     match step {
@@ -64,6 +67,9 @@ pub fn build(steps: [Step]) -> Document {
   builder.close(:interchange)
   builder.segments
 }
+
+// The latest interchange's control number.
+fn Builder.control(self) -> Int { @first_control + @interchanges - 1 }
 
 fn Builder.add(edit self, segment: Str) { @segments.push(segment.split('*').map(part => "{part}")) }
 
@@ -84,11 +90,8 @@ fn Builder.open(edit self, opening: Opening, purpose: Word, defaults: Rdr?) {
   if opening is :interchange {
     @interchanges += 1
     @groups = 0
-    sender = " SHOP {@interchanges % 2}".pad_end(15)
-    @add(
-      "ISA*00*          *00*          *ZZ*{sender}*ZZ*DEPOT          *240115*1200*U*00401*"
-        + "{@interchanges.zero_pad(9)}*0*P*>"
-    )
+    header = Header { sender: " SHOP {@interchanges % 2}", control: "{@control()}" }
+    @add(header.isa().trim_suffix("~"))
   }
 
   if opening is not :set {
@@ -108,7 +111,7 @@ fn Builder.open(edit self, opening: Opening, purpose: Word, defaults: Rdr?) {
 fn Builder.close(edit self, opening: Opening) {
   @add("SE*{@segments.size - @set_start + 1}*{@sets.zero_pad(4)}")
   if opening is not :set { @add("GE*{@sets}*0{@groups}") }
-  if opening is :interchange { @add("IEA*{@groups}*{@interchanges.zero_pad(9)}") }
+  if opening is :interchange { @add("IEA*{@groups}*{@control().zero_pad(9)}") }
 }
 
 // The bytes of an element separator, a component separator and a terminator.

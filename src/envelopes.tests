@@ -1,4 +1,4 @@
-import ./samples { gs, iea, isa }
+import ./samples { Header, gs, iea, isa }
 
 const set = "ST*180*0001~SE*2*0001~"
 const group = "{gs}{set}GE*1*1~"
@@ -16,10 +16,13 @@ fn with_change(before: Str, after: Str) -> Text {
   verdict(interchange.replace(before, after))
 }
 
+// That interchange, with another header.
+fn with_header(header: Header) -> Text { header.isa() + group + header.iea() }
+
 test "envelopes may each hold several others" {
-  second_group = gs.replace("*1*X", "*2*X") + "{set}ST*180*0002~N1~SE*3*0002~GE*2*2~"
-  second_interchange = interchange.replace("000000001", "000000002")
-  expect verdict("{isa}{group}{second_group}IEA*2*000000001~{second_interchange}") == "ok"
+  second_group = Header {}.gs(control: "2") + "{set}ST*180*0002~N1~SE*3*0002~GE*2*2~"
+  second_interchange = with_header(Header { control: "2" })
+  expect verdict(isa + group + second_group + Header {}.iea(groups: 2) + second_interchange) == "ok"
 }
 
 test "a segment out of place is bad-order" {
@@ -46,7 +49,7 @@ test "input that ends inside an envelope is unclosed, if its last segment has no
 }
 
 test "an envelope's elements have to be there, in their forms" {
-  expect with_change("*000000001*", "*00000001 *") == "bad-element 1"
+  expect verdict(with_header(Header { control: "00000001 " })) == "bad-element 1"
   expect with_change("GS*AN", "GS*") == "missing-element 2"
   expect with_change("*1*X", "*1234567890*X") == "bad-element 2"
   expect with_change("*X*004010", "") == "missing-element 2"
@@ -61,8 +64,8 @@ test "an envelope's elements have to be there, in their forms" {
 }
 
 test "a header's version or control number is missing if it's only spaces" {
-  expect with_change("*00401*", "*     *") == "missing-element 1"
-  expect with_change("*000000001*", "*         *") == "missing-element 1"
+  expect verdict(with_header(Header { version: "     " })) == "missing-element 1"
+  expect verdict(with_header(Header { control: "         " })) == "missing-element 1"
 }
 
 test "elements with no form aren't checked" {
@@ -71,7 +74,7 @@ test "elements with no form aren't checked" {
 }
 
 test "only version 4010 return notices are supported" {
-  expect with_change("*00401*", "*00501*") == "unsupported 1"
+  expect verdict(with_header(Header { version: "00501" })) == "unsupported 1"
   expect with_change("GS*AN", "GS*ANN") == "unsupported 2"
   expect with_change("*004010", "*00401") == "unsupported 2"
   expect with_change("*004010", "*004010VICS") == "ok"
@@ -94,17 +97,17 @@ test "a set's control numbers compare as text, and the rest as numbers" {
 
 test "a repeated control number is a duplicate" {
   expect verdict("{isa}{gs}{set}{set}") == "duplicate 5"
-  expect verdict(isa + group + gs.replace("*1*X", "*01*X")) == "duplicate 6"
-  expect verdict(interchange + isa.replace("DEPOT", "OTHER")) == "duplicate 7"
+  expect verdict(isa + group + Header {}.gs(control: "01")) == "duplicate 6"
+  expect verdict(interchange + Header { receiver: "OTHER" }.isa()) == "duplicate 7"
 }
 
 test "different senders may use the same control number" {
-  other = each(interchange.replace("SHOP ", "SHOP2"), interchange.replace("ZZ*SHOP", "01*SHOP"))
-  expect verdict(interchange + other) == "ok"
+  other = each(Header { sender: "SHOP2" }, Header { sender_qualifier: "01" })
+  expect verdict(interchange + with_header(other)) == "ok"
 }
 
 test "within a segment, elements go by position, then duplicate, count and control number" {
-  expect with_change("*00401*000000001", "*00501*00000000X") == "unsupported 1"
+  expect verdict(with_header(Header { version: "00501", control: "X" })) == "unsupported 1"
   expect with_change(gs, "GS*PO~") == "unsupported 2"
   expect with_change("*1*X*004010", "*X*X*005010") == "bad-element 2"
   expect verdict(isa + group + gs.replace("004010", "005010")) == "unsupported 6"

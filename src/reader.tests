@@ -3,7 +3,7 @@ import ./documents { Step, Style, every_kind_of_step }
 import ./faults { EmptyFile, FileFault }
 import ./lines
 import ./model
-import ./samples { batch_of, bgn, iea, later_sets, with_sets }
+import ./samples { Header, batch_of, bgn, iea, with_sets }
 import ./totals
 
 // Returns both of the program's outputs.
@@ -143,8 +143,8 @@ fn verdict(files: [[u8]]) -> Text {
 
 // Each has nine segments, and the fifth is its BLI.
 const file_a = with_sets(["{bgn}BLI*UP*a*1~RDR*RT~"])
-const file_b = later_sets(2, ["{bgn}BLI*UP*b*1~RDR*RT~"])
-const file_c = later_sets(3, ["{bgn}BLI*UP*c*1~RDR*RT~"])
+const file_b = Header { control: "2" }.with_sets(["{bgn}BLI*UP*b*1~RDR*RT~"])
+const file_c = Header { control: "3" }.with_sets(["{bgn}BLI*UP*c*1~RDR*RT~"])
 
 test "files follow one another, and may not repeat an interchange" {
   expect verdict([file_c + "\r\n", " " + file_a, file_b]) == "c a b"
@@ -152,7 +152,8 @@ test "files follow one another, and may not repeat an interchange" {
 }
 
 test "a segment is counted within its file, from the first to the last" {
-  expect verdict([file_a, file_b.replace("*00401*", "*00501*"), file_c]) == "unsupported 1 in 1"
+  newer = Header { control: "2", version: "00501" }.with_sets(["{bgn}BLI*UP*b*1~RDR*RT~"])
+  expect verdict([file_a, newer, file_c]) == "unsupported 1 in 1"
   expect verdict([file_a, file_b.replace("IEA*1", "IEA*2"), file_c]) == "count-mismatch 9 in 1"
   expect verdict([file_a, file_b + "N1~", file_c]) == "bad-order 10 in 1"
   expect verdict([file_a + file_b, file_c.replace("c*1", "c*X")]) == "bad-element 5 in 1"

@@ -1,27 +1,48 @@
 // Pieces of input that the tests share.
 import ./batches { Batch }
 
-pub const isa = "ISA*00*          *00*          *ZZ*SHOP           *ZZ*DEPOT          *240115*1200*U*00401*000000001*0*P*>~"
-pub const gs = "GS*AN*SHOP*DEPOT*20240115*1200*1*X*004010~"
-pub const iea = "IEA*1*000000001~"
-pub const bgn = "BGN*00*R1*20240115~"
+// The elements of an ISA that tests vary.
+pub data Header {
+  sender_qualifier: Text = "ZZ",  // ISA05
+  sender: Text = "SHOP",          // ISA06, without its padding
+  receiver: Text = "DEPOT",       // ISA08, without its padding, and GS03
+  version: Text = "00401",        // ISA12
+  control: Text = "1",            // ISA13, without its leading zeros
+  usage: Text = "P",              // ISA15, which is T or t for a test
+}
 
-// Returns an interchange with one group, and a set for each body. The first body starts at
-// segment 4.
-pub fn with_sets(bodies: [Str]) -> Text {
-  var input = isa + gs
+pub fn Header.isa(self) -> Text {
+  "ISA*00*          *00*          *{@sender_qualifier}*{@sender.pad_end(15)}"
+    + "*ZZ*{@receiver.pad_end(15)}*240115*1200*U*{@version}*{@isa13()}*0*{@usage}*>~"
+}
+
+pub fn Header.iea(self, groups: Int = 1) -> Text { "IEA*{groups}*{@isa13()}~" }
+
+fn Header.isa13(self) -> Text { @control.pad_start(9, '0') }
+
+pub fn Header.gs(self, control: Str = "1") -> Text {
+  "GS*AN*SHOP*{@receiver}*20240115*1200*{control}*X*004010~"
+}
+
+// Returns an interchange with this header, one group, and a set for each body. The first body
+// starts at segment 4.
+pub fn Header.with_sets(self, bodies: [Str]) -> Text {
+  var input = @isa() + @gs()
   for index, body in bodies {
     control = (index + 1).zero_pad(4)
     input.add("ST*180*{control}~{body}SE*{body.count("~") + 2}*{control}~")
   }
 
-  "{input}GE*{bodies.size}*1~{iea}"
+  "{input}GE*{bodies.size}*1~{@iea()}"
 }
 
-// Returns an interchange with this control number, to follow another.
-pub fn later_sets(control: Int, bodies: [Str]) -> Text {
-  with_sets(bodies).replace("000000001", control.zero_pad(9))
-}
+// The same, with the usual header.
+pub fn with_sets(bodies: [Str]) -> Text { Header {}.with_sets(bodies) }
+
+pub const isa = Header {}.isa()
+pub const gs = Header {}.gs()
+pub const iea = Header {}.iea()
+pub const bgn = "BGN*00*R1*20240115~"
 
 pub fn batch_of(files: [[u8]]) -> Batch {
   var batch = Batch()

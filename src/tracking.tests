@@ -1,6 +1,6 @@
 import ./lines
 import ./reader
-import ./samples { batch_of, with_sets }
+import ./samples { Header, batch_of, with_sets }
 import ./traffic { Sent }
 
 // A notice for return R1, on a day in January 2024. Its BGN is followed by `rest`.
@@ -77,20 +77,24 @@ test "items differ by any of their six fields, their number or their order" {
   expect after([notice("00", 1, one + two), notice("00", 2, other)]) == "unclear 1"
 }
 
+// The verdict on an original for R1, and then a cancellation that has this header and reference.
+fn after_cancelling(header: Header, reference: Str) -> Text {
+  cancellation = Header { ..header, control: "2" }.with_sets(["BGN*01*{reference}*20240102~"])
+  verdict(with_sets([notice("00", 1)]) + cancellation)
+}
+
 test "a return is its exact ISA05, sender and reference, and a test belongs to none" {
-  opened = with_sets([notice("00", 1)])
-  cancelled = with_sets([notice("01", 2)]).replace("000000001", "000000002")
-  (from, to) = each(
-    ("*ZZ*SHOP", "*zz*SHOP"),
-    ("*SHOP  ", "* SHOP "),
-    ("*SHOP  ", "*shop  "),
-    ("*R1*", "* R1*"),
-    ("*R1*", "*r1*"),
+  (header, reference) = each(
+    (Header { sender_qualifier: "zz" }, "R1"),
+    (Header { sender: " SHOP" }, "R1"),
+    (Header { sender: "shop" }, "R1"),
+    (Header {}, " R1"),
+    (Header {}, "r1"),
   )
-  expect verdict(opened + cancelled.replace(from, to)) == "open 0, cancelled"
-  expect verdict(opened + cancelled.replace("*R1*", "*R1 *")) == "cancelled"
-  expect verdict(opened + cancelled.replace("DEPOT", "OTHER")) == "cancelled"
-  expect verdict(opened + cancelled.replace("*P*>", "*T*>")) == "open 0"
+  expect after_cancelling(header, reference) == "open 0, cancelled"
+  expect after_cancelling(Header {}, "R1 ") == "cancelled"
+  expect after_cancelling(Header { receiver: "OTHER" }, "R1") == "cancelled"
+  expect after_cancelling(Header { usage: "T" }, "R1") == "open 0"
 }
 
 // Returns the status line of MART's return R1, and the lines of its items if it's open.

@@ -1,12 +1,12 @@
 // Builds valid inputs from generated notices. There are few values, so that notices often share a
 // return, a date or their items.
-import ./samples { with_sets }
+import ./samples { Header }
 
-// What stands in the header from ISA05 to the start of ISA06.
-pub table Sender  | text: Str {
-  usual           | "*ZZ*SHOP"
-  other_qualifier | "*01*SHOP"
-  other_name      | "*ZZ*MART"
+// ISA05 and ISA06.
+pub table Sender  | qualifier: Str | text: Str {
+  usual           | "ZZ"           | "SHOP"
+  other_qualifier | "01"           | "SHOP"
+  other_name      | "ZZ"           | "MART"
 }
 
 pub table Purpose | text: Str {
@@ -57,13 +57,15 @@ fn Sent.body(self) -> Text {
 pub fn write(notices: [Sent]) -> Text {
   var input = ""
   for index, run in notices.chunks_by(sent => (sent.sender, sent.is_test)) {
+    header = Header {
+      sender_qualifier: run[0].sender.qualifier,
+      sender: run[0].sender.text,
+      control: "{index}",
+      usage: if run[0].is_test { "T" } else { "P" },
+    }
+
     bodies = run.map(sent => sent.body())
-    input.add(
-      with_sets(bodies.map(body => body[..]))
-        .replace("*ZZ*SHOP", run[0].sender.text)
-        .replace("*P*>", if run[0].is_test { "*T*>" } else { "*P*>" })
-        .replace("000000001", index.zero_pad(9))
-    )
+    input.add(header.with_sets(bodies.map(body => body[..])))
   }
 
   input

@@ -129,9 +129,7 @@ test "P10: good files end as the model says, and as they do joined" (
 data DamagedFile { control: u8, change: Edit?, mends_counts: Bool, lost: u8? }
 
 fn DamagedFile.bytes(self) -> List<u8> {
-  var document = documents.build(every_kind_of_step[..4])
-  document[0][13] = Int(@control).zero_pad(9)
-  document[document.size - 1][2] = Int(@control).zero_pad(9)
+  var document = documents.build(every_kind_of_step[..4], first_control: @control)
   if @change is some(change) { damage.apply(edit document, change) }
   if @mends_counts { damage.mend_counts(edit document) }
   whole = documents.write(document)

@@ -1,21 +1,21 @@
 // Runs the whole program on several files (R20).
 import server/scenarios { CommandResult, run_command }
 import ../main { refusal, with_tool }
-import ../samples { later_sets, with_sets }
+import ../samples { Header, with_sets }
 
 pub const monday = with_sets([
   "BGN*00*R1*20240115~RDR*RT*DM~BLI*UP*111*10~",
   "BGN*00*R2*20240115~RDR*RT~BLI*UP*222*5~",
 ]) + "\r\n"
 
-pub const tuesday = later_sets(2, [
+pub const tuesday = Header { control: "2" }.with_sets([
   "BGN*01*R1*20240116~", "BGN*00*R3*20240116~RDR*RT~BLI*VN*AB-2*1.5~",
 ])
   .replace("*", "|")
   .replace(">", ":")
   .replace("~", "\n")
 
-const wednesday = later_sets(3, ["BGN*00*R4*20240117~RDR*RT~BLI*UP*111*X~"])
+const wednesday = Header { control: "3" }.with_sets(["BGN*00*R4*20240117~RDR*RT~BLI*UP*111*X~"])
 
 fn with_days(scene: fn()) {
   with_tool(() => {
@@ -27,7 +27,7 @@ fn with_days(scene: fn()) {
   })
 }
 
-const credit = later_sets(5, ["BGN*05*R1*20240115~RDR*CR~BLI*UP*111*3~"])
+const credit = Header { control: "5" }.with_sets(["BGN*05*R1*20240115~RDR*CR~BLI*UP*111*3~"])
 
 // Monday's item of R2, which no other notice changes.
 const r2_line = "SHOP\tR2\t00\t2024-01-15\tUP\t222\t5\tEA\tRT\t\n"
@@ -42,7 +42,7 @@ test "returns and totals cover all the files, with standard input in its place" 
 }
 
 test "notices of one date go by the order in which their files are named" with scenarios {
-  scrap = later_sets(6, ["BGN*05*R1*20240115~RDR*SC~BLI*UP*111*7~"])
+  scrap = Header { control: "6" }.with_sets(["BGN*05*R1*20240115~RDR*SC~BLI*UP*111*7~"])
   stdout = r2_line + "SHOP\tR1\t05\t2024-01-15\tUP\t111\t3\tEA\tCR\t\n"
   with_tool(() => {
     scenarios.write_file("a.edi", credit)
@@ -75,7 +75,7 @@ test "standard input may be named only once" with scenarios {
 }
 
 test "files that are named out of order don't undo a cancellation of the same date" with scenarios {
-  thu = later_sets(2, [
+  thu = Header { control: "2" }.with_sets([
     "BGN*01*R1*20240115~",
     "BGN*00*R2*20240117~RDR*RT*DM~BLI*UP*111*3~",
     "BGN*01*R2*20240118~",
@@ -110,9 +110,9 @@ test "the first file that can't be read stops the run, before any pass" with sce
 
 test "the unclear return that's reported is the first in input order, whatever its number"
     with scenarios {
-  dispute = later_sets(4, ["BGN*00*R9*20240117~", "BGN*00*R2*20240117~"])
+  dispute = Header { control: "4" }.with_sets(["BGN*00*R9*20240117~", "BGN*00*R2*20240117~"])
   with_days(() => {
-    scenarios.write_file("odd.edi", later_sets(5, ["BGN*04*R1*20240116~"]))
+    scenarios.write_file("odd.edi", Header { control: "5" }.with_sets(["BGN*04*R1*20240116~"]))
     expect run_command("--open mon.edi - odd.edi", input: dispute)
       == refusal(1, "unclear at segment 7 in -")
     expect run_command("--open --totals odd.edi - mon.edi", input: dispute)

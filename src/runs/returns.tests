@@ -2,10 +2,8 @@
 import server/scenarios { CommandResult, run_command }
 import ../main { refusal, with_tool }
 import ../model
-import ../samples { bgn, later_sets, with_sets }
+import ../samples { Header, bgn, with_sets }
 import ./comparisons { modeled }
-
-fn as_test(interchange: Str) -> Text { interchange.replace("*P*>", "*T*>") }
 
 // RMA1 is replaced, RMA2 and RMA0 are cancelled, and only a test cancels RMA3.
 const week = with_sets([
@@ -13,12 +11,14 @@ const week = with_sets([
   "BGN*00*RMA2*20240115~RDR*RT~BLI*UP*222*5~",
   "BGN*00*RMA3*20240115~RDR*RT~BLI*UP*333*2~BLI*VN*AB-2*1.5*LB~RDR*SC~",
 ])
-  + later_sets(2, [
+  + Header { control: "2" }.with_sets([
     "BGN*05*RMA1*20240116~RDR*RT*DM~BLI*UP*111*8~",
     "BGN*01*RMA2*20240116~",
     "BGN*01*RMA0*20240116~RDR*RT~BLI*UP*999*4~",
   ])
-  + as_test(later_sets(3, ["BGN*00*TEST*20240117~RDR*RT~BLI*UP*111*99~", "BGN*01*RMA3*20240117~"]))
+  + Header { control: "3", usage: "T" }.with_sets([
+    "BGN*00*TEST*20240117~RDR*RT~BLI*UP*111*99~", "BGN*01*RMA3*20240117~",
+  ])
 
 // Y and Z end unclear. X was unclear too, until it was replaced.
 const muddle = with_sets([
@@ -74,8 +74,8 @@ test "resends, copies and other senders change nothing, and only a replacement r
     "BGN*07*D*20240115~RDR*RT~BLI*UP*4*4~",
     "BGN*07*A*20240121~RDR*RT~BLI*UP*1*9~",
   ])
-  others = with_sets(["BGN*01*A*20240125~"]).replace("*ZZ*SHOP", "*01*SHOP")
-    + with_sets(["BGN*01*B*20240125~"]).replace("SHOP", "MART")
+  others = Header { sender_qualifier: "01" }.with_sets(["BGN*01*A*20240125~"])
+    + Header { sender: "MART" }.with_sets(["BGN*01*B*20240125~"])
   of_repeats = "SHOP\tA\t05\t2024-01-20\tUP\t1\t3\tEA\tCR\t\n"
     + "SHOP\tB\t00\t2024-01-15\tUP\t2\t2\tEA\tRT\tDM\n"
     + "SHOP\tC\t05\t2024-01-15\tUP\t3\t6\tEA\tRT\t\n"
@@ -96,8 +96,8 @@ test "--open fails at the notice that turned a return unclear, with --totals too
 }
 
 test "a bad item in a test stops the run, ahead of an earlier unclear return" with scenarios {
-  input =
-    with_sets(["BGN*04*R1*20240115~"]) + as_test(later_sets(2, ["BGN*00*R2*20240115~BLI*UP*1*1~"]))
+  input = with_sets(["BGN*04*R1*20240115~"])
+    + Header { control: "2", usage: "T" }.with_sets(["BGN*00*R2*20240115~BLI*UP*1*1~"])
   with_tool(() => {
     expect run_command("--open --totals", input: input)
       == refusal(1, "no-disposition at segment 12")
@@ -149,7 +149,7 @@ test "open totals sort by disposition and then unit, whatever the purpose" with 
 
 test "P4: a return's notices match across interchanges that have other delimiters" with scenarios {
   first = with_sets(["{bgn}RDR*RT~BLI*UP*1*2~"])
-  resend = later_sets(2, ["{bgn}RDR*RT~BLI*UP*1*2~"])
+  resend = Header { control: "2" }.with_sets(["{bgn}RDR*RT~BLI*UP*1*2~"])
   rewritten = resend.replace("*", "|").replace(">", ":").replace("~", "\n")
   options = each("--open", "--open --totals", "--status")
   with_tool(() => {
@@ -166,8 +166,8 @@ test "the lowest segment is reported, whichever unclear return came first" with 
 }
 
 test "a test gives a return no line, no place in the order, no date and no count" with scenarios {
-  tests = as_test(with_sets(["BGN*00*B*20250101~", "BGN*00*C*20250101~"]))
-  input = tests + later_sets(2, ["BGN*00*A*20240115~", "BGN*00*B*20240115~"])
+  tests = Header { usage: "T" }.with_sets(["BGN*00*B*20250101~", "BGN*00*C*20250101~"])
+  input = tests + Header { control: "2" }.with_sets(["BGN*00*A*20240115~", "BGN*00*B*20240115~"])
   stdout = "SHOP\tA\topen\t2024-01-15\t1\nSHOP\tB\topen\t2024-01-15\t1\n"
   with_tool(() => {
     expect run_command("--status", input: input) == CommandResult { stdout }
@@ -176,10 +176,12 @@ test "a test gives a return no line, no place in the order, no date and no count
 }
 
 test "a test that's marked with a small t cancels no real return, and opens none" with scenarios {
-  tests = later_sets(2, ["BGN*01*R1*20240116~", "BGN*00*R9*20240116~RDR*RT*DM~BLI*UP*111*99~"])
+  tests = Header { control: "2", usage: "t" }.with_sets([
+    "BGN*01*R1*20240116~", "BGN*00*R9*20240116~RDR*RT*DM~BLI*UP*111*99~",
+  ])
   input = with_sets(["BGN*00*R1*20240115~RDR*RT*DM~BLI*UP*111*2~"])
-    + tests.replace("*P*>", "*t*>")
-    + later_sets(3, ["BGN*00*R2*20240116~RDR*RT*DM~BLI*UP*111*5~"]).replace("*P*>", "*I*>")
+    + tests
+    + Header { control: "3", usage: "I" }.with_sets(["BGN*00*R2*20240116~RDR*RT*DM~BLI*UP*111*5~"])
   stdout = "RT\tEA\t2\t7\n"
   with_tool(() => {
     expect run_command("--open --totals", input: input) == CommandResult { stdout }
@@ -192,13 +194,14 @@ test "with any ISA15, notices count as if they were real, or for T and t as if n
   if mark is '*' | '>' | '~' { return }  // A header's elements can't hold its delimiters.
 
   first = with_sets(["{bgn}RDR*RT~BLI*UP*1*1~", "BGN*00*R2*20240115~RDR*RT~BLI*UP*2*2~"])
-  second = later_sets(2, [
+  later: List<Str> = [
     "BGN*01*R1*20240116~",
     "BGN*05*R2*20240116~RDR*RT~BLI*UP*2*4~",
     "BGN*00*R3*20240116~RDR*RT~BLI*UP*3*8~",
-  ])
-  marked = first + second.replace("*P*>", "*{mark}*>")
-  counted = if mark is 'T' | 't' { first } else { first + second }
+  ]
+  marked = first + Header { control: "2", usage: "{mark}" }.with_sets(later)
+  real = first + Header { control: "2" }.with_sets(later)
+  counted = if mark is 'T' | 't' { first } else { real }
   with_tool(
     () => for options in ["--open", "--open --totals", "--status"] {
       expected = run_command(options, input: counted)
