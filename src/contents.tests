@@ -1,4 +1,4 @@
-import ./samples { Header, bgn, with_sets }
+import ./samples { Header, bgn, with_delimiters, with_sets }
 
 // Returns each item's product, unit, disposition and reason, or else the fault's code and segment.
 fn verdict(bodies: [Str]) -> Text {
@@ -30,7 +30,7 @@ test "a header's elements that have no form may be only spaces" {
 }
 
 test "a component separator among spaces is still refused, even if it's a tab" {
-  input = with_sets(["{bgn}RDR* >~"]).replace(">", each(">", "\t"))
+  input = with_delimiters(with_sets(["{bgn}RDR* >~"]), component: each(">", "\t"))
   expect read(input) fails Fault { kind: :bad_element, segment: 5 }
 }
 

@@ -1,4 +1,4 @@
-import ./samples { Header, gs, iea, isa }
+import ./samples { Header, gs, iea, isa, patched }
 
 const set = "ST*180*0001~SE*2*0001~"
 const group = "{gs}{set}GE*1*1~"
@@ -11,10 +11,7 @@ fn verdict(input: Str) -> Text {
 }
 
 // The verdict on an interchange of six segments, with some of its text replaced.
-fn with_change(before: Str, after: Str) -> Text {
-  expect interchange.contains(before)
-  verdict(interchange.replace(before, after))
-}
+fn with_change(before: Str, after: Str) -> Text { verdict(patched(interchange, before, after)) }
 
 // That interchange, with another header.
 fn with_header(header: Header) -> Text { header.isa() + group + header.iea() }
@@ -110,7 +107,7 @@ test "within a segment, elements go by position, then duplicate, count and contr
   expect verdict(with_header(Header { version: "00501", control: "X" })) == "unsupported 1"
   expect with_change(gs, "GS*PO~") == "unsupported 2"
   expect with_change("*1*X*004010", "*X*X*005010") == "bad-element 2"
-  expect verdict(isa + group + gs.replace("004010", "005010")) == "unsupported 6"
+  expect verdict(isa + group + patched(gs, "004010", "005010")) == "unsupported 6"
   expect with_change("SE*2*0001", "SE**1") == "missing-element 4"
   expect with_change("SE*2*0001", "SE*3*1") == "bad-element 4"
   expect with_change("SE*2*0001", "SE*3*0002") == "count-mismatch 4"

@@ -3,7 +3,7 @@ import ./documents { Step, Style, every_kind_of_step }
 import ./faults { EmptyFile, FileFault }
 import ./lines
 import ./model
-import ./samples { Header, batch_of, bgn, iea, with_sets }
+import ./samples { Header, batch_of, bgn, iea, patched, with_sets }
 import ./totals
 
 // Returns both of the program's outputs.
@@ -154,14 +154,14 @@ test "files follow one another, and may not repeat an interchange" {
 test "a segment is counted within its file, from the first to the last" {
   newer = Header { control: "2", version: "00501" }.with_sets(["{bgn}BLI*UP*b*1~RDR*RT~"])
   expect verdict([file_a, newer, file_c]) == "unsupported 1 in 1"
-  expect verdict([file_a, file_b.replace("IEA*1", "IEA*2"), file_c]) == "count-mismatch 9 in 1"
+  expect verdict([file_a, patched(file_b, "IEA*1", "IEA*2"), file_c]) == "count-mismatch 9 in 1"
   expect verdict([file_a, file_b + "N1~", file_c]) == "bad-order 10 in 1"
-  expect verdict([file_a + file_b, file_c.replace("c*1", "c*X")]) == "bad-element 5 in 1"
+  expect verdict([file_a + file_b, patched(file_c, "c*1", "c*X")]) == "bad-element 5 in 1"
 }
 
 test "each pass covers every file before the next begins" {
-  bad_item = file_a.replace("a*1", "a*X")
-  bad_count = file_b.replace("SE*5", "SE*4")
+  bad_item = patched(file_a, "a*1", "a*X")
+  bad_count = patched(file_b, "SE*5", "SE*4")
   expect verdict([bad_item, file_b, file_c]) == "bad-element 5 in 0"
   expect verdict([bad_item, bad_count, file_c]) == "count-mismatch 7 in 1"
   expect verdict([bad_item, bad_count, file_c + "x~"]) == "bad-segment 10 in 2"
@@ -171,7 +171,7 @@ test "a blank file is found when splitting reaches it" {
   blank = each("", " \r\n")
   expect verdict([file_a, blank, "x"]) == "empty-input in 1"
   expect verdict([file_a, "x", blank]) == "no-header 1 in 1"
-  expect verdict([file_a.replace(iea, ""), blank, blank]) == "empty-input in 1"
+  expect verdict([patched(file_a, iea, ""), blank, blank]) == "empty-input in 1"
 }
 
 test "a file that was cut short is blamed, whatever follows it" {
@@ -180,7 +180,7 @@ test "a file that was cut short is blamed, whatever follows it" {
   if kept.ends_with("~") {
     expect verdict([file_b, kept]) == "unclosed {whole} in 1"
     expect verdict([file_b, kept, file_c]) == "unclosed {whole} in 1"
-    expect verdict([kept, file_c.replace("SE*5", "SE*4")]) == "unclosed {whole} in 0"
+    expect verdict([kept, patched(file_c, "SE*5", "SE*4")]) == "unclosed {whole} in 0"
   } else {
     expect verdict([file_b, kept, file_c]) == "truncated {whole + 1} in 1"
   }

@@ -44,6 +44,24 @@ pub const gs = Header {}.gs()
 pub const iea = Header {}.iea()
 pub const bgn = "BGN*00*R1*20240115~"
 
+// Replaces some text, to damage or vary an input. If the text isn't there, the test stops, since it
+// would otherwise try the unchanged input.
+pub fn patched(input: Str, before: Str, after: Str) -> Text {
+  require input.contains(before)
+
+  input.replace(before, after)
+}
+
+// Rewrites an input that has the usual delimiters.
+pub fn with_delimiters(
+  input: Str,
+  element: Str = "*",
+  component: Str = ">",
+  terminator: Str = "~",
+) -> Text {
+  patched(patched(patched(input, "*", element), ">", component), "~", terminator)
+}
+
 pub fn batch_of(files: [[u8]]) -> Batch {
   var batch = Batch()
   for file in files { batch.add(file) }

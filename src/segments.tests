@@ -1,4 +1,4 @@
-import ./samples { isa }
+import ./samples { isa, patched, with_delimiters }
 
 fn ids(input: [u8]) -> List<Id> { Segments(input).map(segment => segment.id) }
 
@@ -18,7 +18,7 @@ test "the first segment has to be a header" {
 
 test "blanks are skipped before each segment and at the end" {
   expect ids(" \r\n{isa}\r\n GS*1~\nN1~ \n") == [:isa, :gs, :other]
-  expect ids(isa.replace("~", "\n") + "\nGS*1\n\n\nST\n") == [:isa, :gs, :st]
+  expect ids(with_delimiters(isa, terminator: "\n") + "\nGS*1\n\n\nST\n") == [:isa, :gs, :st]
 }
 
 test "a short header is truncated" {
@@ -43,12 +43,12 @@ test "a header's first 15 elements hold no delimiter and no unprintable byte" {
 }
 
 test "a header's elements have fixed widths" {
-  shifted = each(isa.replace("*U*00401", "*U0*0401"), isa.replace("P*>", "PP>"))
+  shifted = each(patched(isa, "*U*00401", "*U0*0401"), patched(isa, "P*>", "PP>"))
   expect check(shifted) fails Fault { kind: :bad_header, segment: 1 }
 }
 
 test "delimiters apply until the next header" {
-  second = isa.replace("*", "|").replace("~", "!")
+  second = with_delimiters(isa, element: "|", terminator: "!")
   input = "{isa}N1*a|b!~{second}N1|a*b~!"
   firsts = Segments(input).map(segment => segment.element(1).utf8_lossy())
   expect firsts == ["00", "a|b!", "00", "a*b~"]

@@ -1,19 +1,21 @@
 // Runs the whole program on several files (R20).
 import server/scenarios { CommandResult, run_command }
 import ../main { refusal, with_tool }
-import ../samples { Header, with_sets }
+import ../samples { Header, with_delimiters, with_sets }
 
 pub const monday = with_sets([
   "BGN*00*R1*20240115~RDR*RT*DM~BLI*UP*111*10~",
   "BGN*00*R2*20240115~RDR*RT~BLI*UP*222*5~",
 ]) + "\r\n"
 
-pub const tuesday = Header { control: "2" }.with_sets([
-  "BGN*01*R1*20240116~", "BGN*00*R3*20240116~RDR*RT~BLI*VN*AB-2*1.5~",
-])
-  .replace("*", "|")
-  .replace(">", ":")
-  .replace("~", "\n")
+pub const tuesday = with_delimiters(
+  Header { control: "2" }.with_sets([
+    "BGN*01*R1*20240116~", "BGN*00*R3*20240116~RDR*RT~BLI*VN*AB-2*1.5~",
+  ]),
+  element: "|",
+  component: ":",
+  terminator: "\n",
+)
 
 const wednesday = Header { control: "3" }.with_sets(["BGN*00*R4*20240117~RDR*RT~BLI*UP*111*X~"])
 

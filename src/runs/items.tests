@@ -2,7 +2,7 @@
 import server/scenarios { CommandResult, run_command }
 import ../documents
 import ../main { example, refusal, with_tool }
-import ../samples { bgn, gs, iea, isa, with_sets }
+import ../samples { Header, bgn, gs, iea, isa, patched, with_sets }
 
 fn expect_fault(input: Str, message: Str) {
   expect run_command("", input: input) == refusal(1, message)
@@ -62,16 +62,19 @@ test "a reference is listed without its trailing spaces, and a product with them
 const one_item = with_sets(["{bgn}BLI*UP*111*1~RDR*RT~"])
 
 test "a wrong count is reported ahead of an earlier bad quantity" with scenarios {
-  input = one_item.replace("111*1", "111*X").replace("SE*5", "SE*4")
+  input = patched(patched(one_item, "111*1", "111*X"), "SE*5", "SE*4")
   with_tool(() => expect_fault(input, "count-mismatch at segment 7"))
 }
 
 test "an envelope has to be closed, with its own control number, and not repeat one"
     with scenarios {
-  repeated = with_sets([bgn, "BGN*00*R2*20240115~"]).replace("0002", "0001")
+  repeated = patched(with_sets([bgn, "BGN*00*R2*20240115~"]), "0002", "0001")
   with_tool(() => {
-    expect_fault(one_item.replace(iea, ""), "unclosed at segment 8")
-    expect_fault(one_item.replace(iea, "IEA*1*000000002~"), "control-mismatch at segment 9")
+    expect_fault(patched(one_item, iea, ""), "unclosed at segment 8")
+    expect_fault(
+      patched(one_item, iea, Header { control: "2" }.iea()),
+      "control-mismatch at segment 9",
+    )
     expect_fault(repeated, "duplicate at segment 6")
   })
 }
@@ -80,7 +83,7 @@ test "a set needs a real date, and each item a quantity and a disposition" with 
   no_disposition = with_sets(["{bgn}BLI*UP*111*1~RDR*RT~BLI*UP*222*1~"])
   with_tool(() => {
     expect_fault(with_sets(["BGN*00*R1*20230229~"]), "bad-element at segment 4")
-    expect_fault(one_item.replace("111*1", "111**EA"), "missing-element at segment 5")
+    expect_fault(patched(one_item, "111*1", "111**EA"), "missing-element at segment 5")
     expect_fault(no_disposition, "no-disposition at segment 7")
   })
 }
@@ -121,8 +124,8 @@ test "any element after the header gives the same answer whether it's spaces or 
 
 test "a late fault of an earlier pass comes first, and nothing is printed" with scenarios {
   with_tool(() => {
-    expect_fault(example.replace("SE*7", "SE*8") + "x~", "bad-segment at segment 12")
-    expect_fault(example.replace("RMA1", "") + gs, "bad-order at segment 12")
+    expect_fault(patched(example, "SE*7", "SE*8") + "x~", "bad-segment at segment 12")
+    expect_fault(patched(example, "RMA1", "") + gs, "bad-order at segment 12")
     expect_fault(example + "IS", "truncated at segment 12")
   })
 }

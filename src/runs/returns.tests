@@ -2,7 +2,7 @@
 import server/scenarios { CommandResult, run_command }
 import ../main { refusal, with_tool }
 import ../model
-import ../samples { Header, bgn, with_sets }
+import ../samples { Header, bgn, patched, with_delimiters, with_sets }
 import ./comparisons { modeled }
 
 // RMA1 is replaced, RMA2 and RMA0 are cancelled, and only a test cancels RMA3.
@@ -80,7 +80,7 @@ test "resends, copies and other senders change nothing, and only a replacement r
     + "SHOP\tB\t00\t2024-01-15\tUP\t2\t2\tEA\tRT\tDM\n"
     + "SHOP\tC\t05\t2024-01-15\tUP\t3\t6\tEA\tRT\t\n"
     + "SHOP\tD\t07\t2024-01-15\tUP\t4\t4\tEA\tRT\t\n"
-  not_replaced = repeats.replace("BGN*05*C", "BGN*00*C")
+  not_replaced = patched(repeats, "BGN*05*C", "BGN*00*C")
   with_tool(() => {
     expect run_command("--open", input: repeats + others) == CommandResult { stdout: of_repeats }
     expect run_command("--open", input: not_replaced + others)
@@ -150,7 +150,7 @@ test "open totals sort by disposition and then unit, whatever the purpose" with 
 test "P4: a return's notices match across interchanges that have other delimiters" with scenarios {
   first = with_sets(["{bgn}RDR*RT~BLI*UP*1*2~"])
   resend = Header { control: "2" }.with_sets(["{bgn}RDR*RT~BLI*UP*1*2~"])
-  rewritten = resend.replace("*", "|").replace(">", ":").replace("~", "\n")
+  rewritten = with_delimiters(resend, "|", ":", "\n")
   options = each("--open", "--open --totals", "--status")
   with_tool(() => {
     usual = run_command(options, input: first + resend)
