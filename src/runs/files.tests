@@ -1,7 +1,7 @@
 // Runs the whole program on several files (R20).
 import server/scenarios { CommandResult, run_command }
 import ../main { refusal, with_tool }
-import ../samples { Header, with_delimiters, with_sets }
+import ../samples { Header, bgn, iea, patched, with_delimiters, with_sets }
 
 pub const monday = with_sets([
   "BGN*00*R1*20240115~RDR*RT*DM~BLI*UP*111*10~",
@@ -60,6 +60,15 @@ test "a fault names its file, and counts segments from that file's start" with s
       == refusal(1, "bad-element at segment 6 in wed.edi")
     expect run_command("--status mon.edi tue.edi again.edi")
       == refusal(1, "duplicate at segment 1 in again.edi")
+  })
+}
+
+test "a file that lacks its IEA is blamed, and not the good file after it" with scenarios {
+  cut_short = patched(with_sets(["{bgn}RDR*RT~BLI*UP*111*2~"]), iea, "")
+  with_tool(() => {
+    scenarios.write_file("mon.edi", cut_short)
+    scenarios.write_file("tue.edi", Header { control: "2" }.with_sets(["BGN*01*R1*20240116~"]))
+    expect run_command("--open mon.edi tue.edi") == refusal(1, "unclosed at segment 8 in mon.edi")
   })
 }
 

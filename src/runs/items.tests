@@ -2,7 +2,7 @@
 import server/scenarios { CommandResult, run_command }
 import ../documents
 import ../main { example, refusal, with_tool }
-import ../samples { Header, bgn, gs, iea, isa, patched, with_sets }
+import ../samples { Header, bgn, gs, iea, isa, patched, with_delimiters, with_sets }
 
 fn expect_fault(input: Str, message: Str) {
   expect run_command("", input: input) == refusal(1, message)
@@ -47,6 +47,28 @@ test "totals span the sets, and sort in byte order by purpose, disposition and u
   })
 }
 
+test "totals count cancellations and tests too, and tell capitals from small letters"
+    with scenarios {
+  real = with_sets([
+    "BGN*01*R2*20240116~RDR*CR~BLI*UP*3*3*LB~",
+    "{bgn}RDR*RT~BLI*UP*2*.250~RDR*rt~BLI*UP*1*999999999.999~",
+  ])
+  tests =
+    Header { control: "2", usage: "T" }.with_sets(["BGN*00*R3*20240115~RDR*RT~BLI*UP*1*.001~"])
+  stdout = "00\tRT\tEA\t2\t1000000000\n00\trt\tEA\t1\t0.25\n01\tCR\tLB\t1\t3\n"
+  with_tool(() => {
+    expect run_command("--totals", input: real + tests) == CommandResult { stdout }
+  })
+}
+
+test "a separator in a product shifts its quantity, and a mistyped BLI is ignored" with scenarios {
+  input = with_sets(["{bgn}RDR*RT~BLI*VN*BOLT M8*40*12*EA~BL1*UP*222*5~RDR*SC~"])
+  stdout = "SHOP\tR1\t00\t2024-01-15\tVN\tBOLT M8\t40\t12\tSC\t\n"
+  with_tool(() => {
+    expect run_command("", input: input) == CommandResult { stdout }
+  })
+}
+
 test "a reference is listed without its trailing spaces, and a product with them" with scenarios {
   input = with_sets([
     "BGN*00*R1  *20240115~RDR*RT*DM~BLI*UP*111*2*  ~RDR*  *  ~BLI*VN*AB-2 *1.5* ~RDR*SC*     ~",
@@ -86,6 +108,19 @@ test "a set needs a real date, and each item a quantity and a disposition" with 
     expect_fault(patched(one_item, "111*1", "111**EA"), "missing-element at segment 5")
     expect_fault(no_disposition, "no-disposition at segment 7")
   })
+}
+
+// The body of a good set with one item.
+const original = "{bgn}RDR*RT~BLI*UP*111*2~"
+
+test "the component separator may not be the terminator" with scenarios {
+  input = with_delimiters(with_sets([original]), component: "~")
+  with_tool(() => expect_fault(input, "bad-header at segment 1"))
+}
+
+test "a wrong GS01 is reported ahead of a malformed GS06" with scenarios {
+  input = patched(with_sets([original]), gs, "GS*PO*SHOP*DEPOT*20240115*1200*X*X*004010~")
+  with_tool(() => expect_fault(input, "unsupported at segment 2"))
 }
 
 test "a blank input is empty-input, which names no segment" with scenarios {

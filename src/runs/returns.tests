@@ -104,6 +104,35 @@ test "a bad item in a test stops the run, ahead of an earlier unclear return" wi
   })
 }
 
+test "a bad item in a cancellation stops the run" with scenarios {
+  input = with_sets(["{bgn}RDR*RT~BLI*UP*111*2~", "BGN*01*R1*20240116~BLI*UP*111*2~"])
+  with_tool(() => {
+    expect run_command("--status", input: input) == refusal(1, "no-disposition at segment 10")
+  })
+}
+
+test "a copy that disagrees is ignored" with scenarios {
+  input = with_sets(["{bgn}RDR*RT~BLI*UP*111*2~", "BGN*07*R1*20240116~RDR*RT~BLI*UP*111*5~"])
+  stdout = "SHOP\tR1\t00\t2024-01-15\tUP\t111\t2\tEA\tRT\t\n"
+  with_tool(() => {
+    expect run_command("--open", input: input) == CommandResult { stdout }
+  })
+}
+
+test "a mistyped year is trusted, and another ISA05 is another sender" with scenarios {
+  input = with_sets([
+    "BGN*00*R1*20420115~RDR*RT~BLI*UP*111*2~",
+    "BGN*00*R2*20240115~RDR*RT~BLI*UP*222*5~",
+  ])
+    + Header { control: "2" }.with_sets(["BGN*01*R1*20240116~"])
+    + Header { control: "3", sender_qualifier: "01" }.with_sets(["BGN*01*R2*20240116~"])
+  stdout = "SHOP\tR1\tunclear\t2042-01-15\t2\nSHOP\tR2\topen\t2024-01-15\t1\n"
+    + "SHOP\tR2\tcancelled\t2024-01-16\t1\n"
+  with_tool(() => {
+    expect run_command("--status", input: input) == CommandResult { stdout }
+  })
+}
+
 test "an original that's resent after a cancellation makes its return unclear" with scenarios {
   input = with_sets([
     "BGN*00*R1*20240115~RDR*RT*DM~BLI*UP*111*2~",
