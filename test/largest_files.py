@@ -4,7 +4,7 @@ import os
 import subprocess
 import time
 
-LIMIT = 67_108_864
+from inputs import LIMIT, with_sets
 
 
 def expect(name, files, arguments, output=b"", error=b"", code=0, piped=b""):
@@ -23,10 +23,7 @@ def expect(name, files, arguments, output=b"", error=b"", code=0, piped=b""):
 
 
 def day(control, items, size):
-    data = b"ISA*00*          *00*          *ZZ*SHOP           *ZZ*DEPOT          "
-    data += b"*240115*1200*U*00401*%09d*0*P*>~GS*AN*****1**004010~ST*180*0001~" % control
-    data += b"BGN*00*%d*20240115~RDR*RT~" % control + b"BLI*UP*1*1~" * items
-    data += b"SE*%d*0001~GE*1*1~IEA*1*%09d~" % (items + 4, control)
+    data = with_sets([b"BGN*00*%d*20240115~RDR*RT~" % control + b"BLI*UP*1*1~" * items], control)
     assert len(data) <= size
     return data.ljust(size)
 

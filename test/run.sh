@@ -15,12 +15,17 @@ expect_run() {
   [ "$code" = "$expected_code" ] || { echo "$*: exited with $code, not $expected_code"; exit 1; }
 }
 
-cat > a.edi <<'END'
-ISA*00*          *00*          *ZZ*SHOP           *ZZ*DEPOT          *240115*1200*U*00401*000000001*0*P*>~
+# Takes a control number of one digit, and prints an interchange with one item.
+interchange() {
+  cat <<END
+ISA*00*          *00*          *ZZ*SHOP           *ZZ*DEPOT          *240115*1200*U*00401*00000000$1*0*P*>~
 GS*AN*SHOP*DEPOT*20240115*1200*1*X*004010~
 ST*180*0001~BGN*00*RMA1*20240115~BLI*VN*AB-2*01.500*LB~RDR*SC*DM~SE*5*0001~
-GE*1*1~IEA*1*000000001~
+GE*1*1~IEA*1*00000000$1~
 END
+}
+
+interchange 1 > a.edi
 item='SHOP\tRMA1\t00\t2024-01-15\tVN\tAB-2\t1.5\tLB\tSC\tDM\n'
 
 ln -s a.edi link.edi
@@ -40,7 +45,7 @@ expect_run 3 '' 'error: not-found\n' ''
 expect_run 3 '' 'error: unreadable\n' .
 expect_run 3 '' 'error: unreadable\n' < .
 
-sed s/000000001/000000002/ a.edi > b.edi
+interchange 2 > b.edi
 expect_run 0 "$item$item" '' a.edi "$PWD/b.edi"
 cat b.edi | expect_run 0 "$item$item" '' a.edi -
 head -n 3 b.edi | expect_run 1 '' 'error: unclosed at segment 7 in -\n' - a.edi
