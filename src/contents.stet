@@ -9,7 +9,7 @@ import ./quantities { Thousandths }
 import ./rules/forms
 import ./rules/nesting
 import ./rules/numerals
-import ./rules/returns { rdr_element }
+import ./rules/sets { rdr_element }
 import ./rules/splitting { Piece, Split, latest }
 import ./segments { Segment, Segments }
 
@@ -21,7 +21,7 @@ type Origin { qualifier: Code, sender: Str, is_test: Bool }
 spec fn Origin.is_from(self, isa: Piece) -> Bool {
   @qualifier.bytes() == isa.element(5)
     and @sender == isa.element(6).trim_end_chars(" ")
-    and @is_test == returns.is_test(isa)
+    and @is_test == sets.is_test(isa)
 }
 
 // What a BLI says, and its segment's number.
@@ -40,22 +40,22 @@ pub fn read(input: [u8]) -> Contents {
   spec whole = splitting.split(input, none)
   spec all = whole.pieces
   proved require whole.fault is none and nesting.reconciles(all)
-  claim succeeds == returns.is_sound_before(all, all.size)
+  claim succeeds == sets.is_sound_before(all, all.size)
   claim if succeeds {
-    result.items.map(item => item.entry()) == returns.entries(all, all.size)
+    result.items.map(item => item.entry()) == sets.entries(all, all.size)
   }
 
   claim if succeeds {
-    result.headings() == returns.headings(all, all.size) and result.is_indexed()
+    result.headings() == sets.headings(all, all.size) and result.is_indexed()
   }
 
-  claim if fails fault { returns.is_first_fault(fault, all) }
+  claim if fails fault { sets.is_first_fault(fault, all) }
 
   proof reconciled_is_in_order(whole)
   var rest = Segments(input), origin: Origin? = none, found = Contents {}
   while rest.next() is some(segment) {
     invariant rest.whole == whole and rest.last_id() is :isa | :gs | :se | :ge | :iea
-    invariant returns.is_sound_before(all, rest.last_number) and lists(found, all, rest.last_number)
+    invariant sets.is_sound_before(all, rest.last_number) and lists(found, all, rest.last_number)
     invariant has_sets(found, all, rest.last_number)
     invariant if rest.last_number > 0 {
       origin is some(known) and known.is_from(all[latest(all, rest.last_number, :isa)])
@@ -77,14 +77,14 @@ fn read_set(origin: Origin, edit rest: Segments, edit found: Contents) {
   spec all = (old rest).whole.pieces
   spec start = (old rest).last_number
   proved require is_in_order(rest.whole) and rest.last_id() is :st
-  proved require returns.is_sound_before(all, start) and lists(found, all, start)
+  proved require sets.is_sound_before(all, start) and lists(found, all, start)
   proved require has_sets(found, all, start) and origin.is_from(all[latest(all, start, :isa)])
   claim rest.whole == old rest.whole
-  claim if fails fault { returns.is_found_at(fault, all, rest.last_number - 1) }
+  claim if fails fault { sets.is_found_at(fault, all, rest.last_number - 1) }
   claim if succeeds {
     rest.last_id() is :se
       and start < rest.last_number
-      and returns.is_sound_before(all, rest.last_number)
+      and sets.is_sound_before(all, rest.last_number)
       and lists(found, all, rest.last_number)
       and latest(all, rest.last_number, :isa) == latest(all, start, :isa)
   }
@@ -114,8 +114,8 @@ fn read_set(origin: Origin, edit rest: Segments, edit found: Contents) {
     invariant boundary.id is :bli | :se and start < at and lists(found, all, at)
     invariant latest(all, at, :isa) == latest(all, start, :isa)
     invariant latest(all, at, :st) == start - 1 and latest(all, at, :bgn) == start
-    invariant not returns.ends_item_without_disposition(all, at)
-    invariant returns.headings(all, at) == returns.headings(all, start + 1)
+    invariant not sets.ends_item_without_disposition(all, at)
+    invariant sets.headings(all, at) == sets.headings(all, start + 1)
     invariant found.sets == (old found).sets and extends(found.items, (old found).items, start + 1)
     decreases all.size - rest.last_number
 
@@ -124,16 +124,16 @@ fn read_set(origin: Origin, edit rest: Segments, edit found: Contents) {
     found.items.push(complete_item(notice, line, own, defaults))
 
     // These keep the search for the invariant's proof short.
-    prove found.items[found.items.size - 1].entry() == returns.entry_at(all, at)
-    prove returns.entries(all, next_boundary.number - 1)
-      == returns.entries(all, at) + [returns.entry_at(all, at)]
+    prove found.items[found.items.size - 1].entry() == sets.entry_at(all, at)
+    prove sets.entries(all, next_boundary.number - 1)
+      == sets.entries(all, at) + [sets.entry_at(all, at)]
 
     boundary = next_boundary
   }
 
   found.sets.push(Transaction { notice, start: first_item, end: found.items.size })
   spec set = found.sets[found.sets.size - 1]
-  prove set.heading() == returns.heading_at(all, start)
+  prove set.heading() == sets.heading_at(all, start)
   proof stays_indexed(old found, found, set, start, rest.last_number)
 }
 
@@ -145,9 +145,9 @@ fn read_to_boundary(edit rest: Segments) -> (Handling, Segment) {
   spec disposition = rdr_element(all, start, 1)
   spec reason = rdr_element(all, start, 2)
   proved require is_in_order(rest.whole) and rest.last_id() is :bgn | :bli
-  proved require returns.is_sound_before(all, start) and not returns.has_rdr(all, start)
+  proved require sets.is_sound_before(all, start) and not sets.has_rdr(all, start)
   claim rest.whole == old rest.whole
-  claim if fails fault { returns.is_found_at(fault, all, rest.last_number - 1) }
+  claim if fails fault { sets.is_found_at(fault, all, rest.last_number - 1) }
   claim if succeeds {
     (said, boundary) = result
     said.says(disposition, reason)
@@ -161,8 +161,8 @@ fn read_to_boundary(edit rest: Segments) -> (Handling, Segment) {
     spec at = rest.last_number
 
     invariant rest.whole == old rest.whole and rest.last_id() is :bgn | :bli | :rdr | :other
-    invariant returns.is_sound_before(all, at) and begins_nothing(all, start, at)
-    invariant returns.has_rdr(all, at) == (handling is not none)
+    invariant sets.is_sound_before(all, at) and begins_nothing(all, start, at)
+    invariant sets.has_rdr(all, at) == (handling is not none)
     invariant if handling is some(said) {
       said.says(disposition, reason)
     } else {
@@ -260,7 +260,7 @@ fn header_text(isa: Segment, position: Int) -> Str {
 fn read_beginning(bgn: Segment) -> (Code, Str, time.Date) {
   spec piece = bgn.piece()
   proved require bgn.id is :bgn
-  claim if returns.element_fault(piece) is some(kind) {
+  claim if sets.element_fault(piece) is some(kind) {
     fails fault and fault == bgn.fault(kind)
   } else {
     succeeds
@@ -268,7 +268,7 @@ fn read_beginning(bgn: Segment) -> (Code, Str, time.Date) {
 
   claim if succeeds {
     result.0.bytes() == piece.element(1)
-      and result.1 == returns.reference(piece)
+      and result.1 == sets.reference(piece)
       and items.date_number(result.2) == forms.number(piece, 3)
   }
 
@@ -278,7 +278,7 @@ fn read_beginning(bgn: Segment) -> (Code, Str, time.Date) {
 fn read_item_line(bli: Segment) -> ItemLine {
   spec piece = bli.piece()
   proved require bli.id is :bli
-  claim if returns.element_fault(piece) is some(kind) {
+  claim if sets.element_fault(piece) is some(kind) {
     fails fault and fault == bli.fault(kind)
   } else {
     succeeds
@@ -289,7 +289,7 @@ fn read_item_line(bli: Segment) -> ItemLine {
       and result.qualifier.bytes() == piece.element(1)
       and result.product == piece.element(2)
       and numerals.thousandths_in(piece.element(3)) == result.quantity
-      and result.unit.bytes() == returns.unit(piece)
+      and result.unit.bytes() == sets.unit(piece)
   }
 
   ItemLine {
@@ -304,7 +304,7 @@ fn read_item_line(bli: Segment) -> ItemLine {
 fn read_handling(rdr: Segment) -> Handling {
   spec piece = rdr.piece()
   proved require rdr.id is :rdr
-  claim if returns.element_fault(piece) is some(kind) {
+  claim if sets.element_fault(piece) is some(kind) {
     fails fault and fault == rdr.fault(kind)
   } else {
     succeeds

@@ -1,7 +1,7 @@
 // What a valid input holds.
 import time
 import ./quantities { Thousandths }
-import ./rules/returns { Entry, Heading }
+import ./rules/sets { Entry, Heading }
 
 // Two ASCII characters, such as EA. Codes compare in byte order.
 pub data Code { first: Ascii, second: Ascii }

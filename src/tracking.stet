@@ -5,7 +5,7 @@ import time
 import ./faults { Fault }
 import ./items { Code, Contents, Item, Notice, Transaction }
 import ./rules/histories { Key, Standing, Status, is_in_input_order, precedes }
-import ./rules/returns as sets_rules { Heading }
+import ./rules/sets { Heading }
 
 const original = Code("00")
 const cancellation = Code("01")

@@ -1,4 +1,4 @@
-// How far the third pass has got, in the words of rules/returns.
+// How far the third pass has got, in the words of rules/sets.
 part of contents
 
 // All that this pass needs to know from the first two.
@@ -18,18 +18,18 @@ proof fn reconciled_is_in_order(whole: Split) {
 spec fn is_reached(segment: Segment, rest: Segments) -> Bool {
   segment.is_in(rest.whole.pieces)
     and segment.number == rest.last_number
-    and returns.is_sound_before(rest.whole.pieces, segment.number - 1)
+    and sets.is_sound_before(rest.whole.pieces, segment.number - 1)
 }
 
 // `found` has the items whose BLIs are before `end`.
 spec fn lists(found: Contents, all: [Piece], end: Int) -> Bool {
-  0 <= end <= all.size and found.items.map(item => item.entry()) == returns.entries(all, end)
+  0 <= end <= all.size and found.items.map(item => item.entry()) == sets.entries(all, end)
 }
 
 // `found` has the sets whose BGNs are before `end`.
 spec fn has_sets(found: Contents, all: [Piece], end: Int) -> Bool {
   0 <= end <= all.size
-    and found.headings() == returns.headings(all, end)
+    and found.headings() == sets.headings(all, end)
     and is_indexed_before(found, end)
 }
 
@@ -59,8 +59,8 @@ proof fn stays_indexed(before: Contents, after: Contents, set: Transaction, star
 // The segments in `start..end` begin no item, set or interchange.
 spec fn begins_nothing(all: [Piece], start: Int, end: Int) -> Bool {
   0 <= start <= end <= all.size
-    and returns.entries(all, end) == returns.entries(all, start)
-    and returns.headings(all, end) == returns.headings(all, start)
+    and sets.entries(all, end) == sets.entries(all, start)
+    and sets.headings(all, end) == sets.headings(all, start)
     and latest(all, end, :isa) == latest(all, start, :isa)
     and latest(all, end, :st) == latest(all, start, :st)
     and latest(all, end, :bgn) == latest(all, start, :bgn)

@@ -5,7 +5,7 @@ import ../rules/histories
 import ../rules/inputs
 import ../rules/joining { all_split, joined, pieces, segment_count, splits }
 import ../rules/nesting
-import ../rules/returns { Entry, Heading }
+import ../rules/sets { Entry, Heading }
 import ../rules/splitting { first_piece, split }
 
 const blanks = ascii_set(" \r\n")
@@ -123,7 +123,7 @@ pub proof fn envelope_fault_stays_first(found: FileFault, across: Fault, files: 
 pub proof fn content_fault_stays_first(across: Fault, files: [[u8]]) {
   spec all = pieces(joined(files))
 
-  require all_split(files), nesting.reconciles(all), returns.is_first_fault(across, all)
+  require all_split(files), nesting.reconciles(all), sets.is_first_fault(across, all)
 
   claim every found: FileFault {
     if joining.is_same_fault(found, across, files) { joining.is_first_fault(found, files) }
@@ -131,7 +131,7 @@ pub proof fn content_fault_stays_first(across: Fault, files: [[u8]]) {
 
   split_alike_when_joined(files)
   reconciled_are_closed(files)
-  prove every piece in all { returns.element_fault(piece) != :unclosed }
+  prove every piece in all { sets.element_fault(piece) != :unclosed }
 }
 
 // The rest shows that `unclear` is at a segment that exists, and so is in one of the files.
@@ -156,7 +156,7 @@ pub spec fn are_within(notices: [Heading], end: Int) -> Bool {
 
 pub proof fn headings_are_within(all: [splitting.Piece], end: Int) {
   require 0 <= end <= all.size
-  claim are_within(returns.headings(all, end), end)
+  claim are_within(sets.headings(all, end), end)
 
   if end > 0 { headings_are_within(all, end - 1) }
 }

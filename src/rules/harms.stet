@@ -3,7 +3,7 @@
 import ../segments { Id }
 import ./forms { number }
 import ./nesting { fault_at, reconciles }
-import ./returns
+import ./sets
 import ./splitting { Piece, latest }
 
 // `end` is the first `closing` after an `opening` at `start`.
@@ -52,23 +52,23 @@ pub proof fn no_segment_can_be_lost(all: [Piece], lost: Int) {
 
 pub proof fn no_item_is_lost_or_repeated(all: [Piece], end: Int) {
   require 0 <= end <= all.size
-  claim returns.entries(all, end).map(entry => entry.product)
+  claim sets.entries(all, end).map(entry => entry.product)
     == all[..end].filter(piece => piece.id is :bli).map(bli => bli.element(2))
 }
 
 // Staff are never given an item without being told what it is, which return it's under, how many
 // there are and what to do with it.
 pub proof fn no_item_is_incomplete(all: [Piece], bli: Int) {
-  require reconciles(all), returns.is_sound_before(all, all.size)
+  require reconciles(all), sets.is_sound_before(all, all.size)
   require 0 <= bli < all.size, all[bli].id is :bli
 
-  spec entry = returns.entry_at(all, bli)
+  spec entry = sets.entry_at(all, bli)
   claim is_visible(entry.qualifier) and is_visible(entry.product)
   claim is_visible(entry.reference) by { has_a_reference(all, bli) }
   claim entry.quantity > 0 and is_visible(entry.unit)
   claim is_visible(entry.disposition)
 
-  prove returns.fault_at(all, bli) is none
+  prove sets.fault_at(all, bli) is none
 
   ends_with_a_disposition(all, bli, bli + 1)
 }
@@ -81,7 +81,7 @@ spec fn is_visible(field: [u8]) -> Bool {
 pub proof fn no_item_takes_anothers_rdr(all: [Piece], bli: Int, position: Int) {
   require reconciles(all), 0 <= bli < all.size, all[bli].id is :bli
 
-  spec code = returns.own_or_default(all, bli, position)
+  spec code = sets.own_or_default(all, bli, position)
   claim code.is_empty() or any rdr in 0..all.size {
     all[rdr].element(position) == code and may_apply(all, rdr, bli)
   }
@@ -139,10 +139,10 @@ proof fn miscounts_after(all: [Piece], lost: Int, at: Int) {
 
 // Walks from a BLI to the segment that ends its item, where a missing disposition would be found.
 proof fn ends_with_a_disposition(all: [Piece], bli: Int, at: Int) {
-  require reconciles(all), returns.is_sound_before(all, all.size), 0 <= bli < at <= all.size
-  require all[bli].id is :bli, is_content(all[at - 1].id), returns.owner(all, at) == bli
+  require reconciles(all), sets.is_sound_before(all, all.size), 0 <= bli < at <= all.size
+  require all[bli].id is :bli, is_content(all[at - 1].id), sets.owner(all, at) == bli
   decreases all.size - at
-  claim not returns.own_or_default(all, bli, 1).is_empty()
+  claim not sets.own_or_default(all, bli, 1).is_empty()
 
   if all[at].id is not :bli | :se { ends_with_a_disposition(all, bli, at + 1) }
 }
@@ -159,12 +159,12 @@ proof fn is_in_a_set(all: [Piece], at: Int) {
 
 // Walks back to the set's BGN, where a missing reference would have been found.
 proof fn has_a_reference(all: [Piece], at: Int) {
-  require reconciles(all), returns.is_sound_before(all, all.size)
+  require reconciles(all), sets.is_sound_before(all, all.size)
   require 0 <= at < all.size, is_content(all[at].id)
   decreases at
-  claim is_visible(returns.reference(all[latest(all, at + 1, :bgn)]))
+  claim is_visible(sets.reference(all[latest(all, at + 1, :bgn)]))
 
-  prove fault_at(all, at) is none and returns.fault_at(all, at) is none
+  prove fault_at(all, at) is none and sets.fault_at(all, at) is none
 
   if all[at].id is not :bgn { has_a_reference(all, at - 1) }
 }
@@ -173,7 +173,7 @@ proof fn finds_a_near_rdr(all: [Piece], start: Int, position: Int) {
   require 0 <= start <= all.size
   decreases all.size - start
 
-  spec code = returns.rdr_element(all, start, position)
+  spec code = sets.rdr_element(all, start, position)
   claim code.is_empty() or any rdr in start..all.size {
     all[rdr].id is :rdr
       and all[rdr].element(position) == code

@@ -4,7 +4,7 @@
 // each return from all of an input's `headings`, and finds a notice's items among all its
 // `entries`.
 import ../faults { Fault }
-import ./returns { Entry, Heading }
+import ./sets { Entry, Heading }
 
 // ISA06 has a fixed width, so two are the same text exactly when they give the same `sender`.
 pub spec data Key { sender_qualifier: List<u8>, sender: List<u8>, reference: List<u8> }

@@ -5,14 +5,14 @@ import ./histories {
   Key, by_date, is_in_input_order, items_of, key_of, notices_of, open_entries, precedes, replay,
   status,
 }
-import ./returns { Entry, Heading }
+import ./sets { Entry, Heading }
 import ./splitting { Piece }
 
 // Any input's notices meet what the next five require.
 pub proof fn notices_come_in_order(all: [Piece], end: Int) {
   require 0 <= end <= all.size
-  claim is_in_input_order(returns.headings(all, end))
-  claim every notice in returns.headings(all, end) { notice.segment <= end }
+  claim is_in_input_order(sets.headings(all, end))
+  claim every notice in sets.headings(all, end) { notice.segment <= end }
 
   if end > 0 { notices_come_in_order(all, end - 1) }
 }

@@ -2,7 +2,7 @@
 import ../faults { Fault }
 import ./histories { Status }
 import ./nesting
-import ./returns { Entry, Heading }
+import ./sets { Entry, Heading }
 import ./splitting
 
 pub spec fn is_valid(input: [u8]) -> Bool {
@@ -11,7 +11,7 @@ pub spec fn is_valid(input: [u8]) -> Bool {
   not is_empty(input)
     and whole.fault is none
     and nesting.reconciles(all)
-    and returns.is_sound_before(all, all.size)
+    and sets.is_sound_before(all, all.size)
 }
 
 // R2.
@@ -22,13 +22,13 @@ pub spec fn is_empty(input: [u8]) -> Bool {
 // The items of a valid input.
 pub spec fn entries(input: [u8]) -> [Entry] {
   all = splitting.split(input, none).pieces
-  returns.entries(all, all.size)
+  sets.entries(all, all.size)
 }
 
 // The notices of a valid input, tests included.
 pub spec fn headings(input: [u8]) -> [Heading] {
   all = splitting.split(input, none).pieces
-  returns.headings(all, all.size)
+  sets.headings(all, all.size)
 }
 
 // Where each return of a valid input stands.
@@ -47,5 +47,5 @@ pub spec fn is_first_fault(fault: Fault, input: [u8]) -> Bool {
   all = whole.pieces
   if whole.fault is some(kind) { return fault.kind == kind and fault.segment == all.size + 1 }
   if not nesting.reconciles(all) { return nesting.is_first_fault(fault, all) }
-  returns.is_first_fault(fault, all)
+  sets.is_first_fault(fault, all)
 }

@@ -2,7 +2,7 @@
 import ../totals { Purposes, Row }
 import ./histories { Status }
 import ./numerals
-import ./returns { Entry }
+import ./sets { Entry }
 
 pub spec fn listing(entries: [Entry]) -> [u8] { entries.flat_map(entry => item_line(entry)) }
 

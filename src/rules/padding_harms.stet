@@ -2,7 +2,7 @@
 // the rules, since a mistake in them would otherwise be proved of the code too.
 import ../segments { Id }
 import ./nesting
-import ./returns
+import ./sets
 import ./splitting { Piece, latest }
 
 // `padded` is the segments `all`, with spaces after any of their references.
@@ -30,9 +30,9 @@ pub proof fn no_padding_matters(all: [Piece], padded: [Piece], end: Int) {
   require is_padded(all, padded), 0 <= end <= all.size
   decreases end
   claim every at in 0..end { nesting.fault_at(padded, at) == nesting.fault_at(all, at) }
-  claim every at in 0..end { returns.fault_at(padded, at) == returns.fault_at(all, at) }
-  claim returns.headings(padded, end) == returns.headings(all, end)
-  claim returns.entries(padded, end) == returns.entries(all, end)
+  claim every at in 0..end { sets.fault_at(padded, at) == sets.fault_at(all, at) }
+  claim sets.headings(padded, end) == sets.headings(all, end)
+  claim sets.entries(padded, end) == sets.entries(all, end)
 
   if end > 0 {
     no_padding_matters(all, padded, end - 1)
@@ -59,26 +59,26 @@ proof fn nests_alike(all: [Piece], padded: [Piece], at: Int) {
 
 proof fn reads_alike(all: [Piece], padded: [Piece], at: Int) {
   require is_padded(all, padded), 0 <= at < all.size
-  claim returns.fault_at(padded, at) == returns.fault_at(all, at)
-  claim returns.heading_at(padded, at) == returns.heading_at(all, at)
-  claim if all[at].id is :bli { returns.entry_at(padded, at) == returns.entry_at(all, at) }
+  claim sets.fault_at(padded, at) == sets.fault_at(all, at)
+  claim sets.heading_at(padded, at) == sets.heading_at(all, at)
+  claim if all[at].id is :bli { sets.entry_at(padded, at) == sets.entry_at(all, at) }
 
   looks_back_alike(all, padded, at)
   prove every start in 0..=all.size {
     every position in 1..=2 {
-      returns.rdr_element(padded, start, position) == returns.rdr_element(all, start, position)
+      sets.rdr_element(padded, start, position) == sets.rdr_element(all, start, position)
     }
   }
 
   keeps_its_reference(all[at], padded[at])
   keeps_its_reference(all[latest(all, at, :bgn)], padded[latest(all, at, :bgn)])
-  looks_back_alike(all, padded, returns.owner(all, at))
+  looks_back_alike(all, padded, sets.owner(all, at))
 }
 
 proof fn keeps_its_reference(piece: Piece, padded: Piece) {
   require padded == piece or has_padding(piece, padded)
-  claim returns.reference(padded) == returns.reference(piece)
-  claim returns.element_fault(padded) == returns.element_fault(piece)
+  claim sets.reference(padded) == sets.reference(piece)
+  claim sets.element_fault(padded) == sets.element_fault(piece)
 }
 
 proof fn looks_back_alike(all: [Piece], padded: [Piece], at: Int) {
