@@ -121,7 +121,7 @@ src/rules/ could restate the spec wrongly, so its rules are also proved to preve
   loss of any one segment is noticed. No item is dropped or repeated, has a quantity of zero, or
   takes the RDR of another item or another set. None has a reference, product qualifier, product,
   unit or disposition that's empty or only spaces (P12).
-- **Returns** (src/rules/history_harms.stet). `--open` lists no item from a test or a cancellation,
+- **Returns** (src/rules/return_harms.stet). `--open` lists no item from a test or a cancellation,
   or from a notice that's later replaced or cancelled. "Later" goes by date, and within one date by
   input order. An open return has all the items of just one of its notices listed, once each (P7).
   What other returns' notices say can't change a return's state or items (P8). Once a return is

@@ -13,10 +13,10 @@ import ./lines
 import ./numberings { Numbering }
 import ./proofs/joins
 import ./reader
-import ./rules/histories
 import ./rules/inputs
 import ./rules/joining
 import ./rules/output
+import ./rules/returns
 import ./totals
 import ./tracking
 
@@ -149,27 +149,27 @@ fn print_totals(rows: [totals.Row]) {
   io.with_stdout(add => for row in rows { add(lines.of_row(row)) })
 }
 
-fn print_returns(returns: [tracking.Return]) {
+fn print_returns(all: [tracking.Return]) {
   claim if succeeds {
-    io.printed() == output.overview(returns.map(found => found.status()))
+    io.printed() == output.overview(all.map(found => found.status()))
   }
 
-  io.with_stdout(add => for found in returns { add(lines.of_return(found)) })
+  io.with_stdout(add => for found in all { add(lines.of_return(found)) })
 }
 
 fn open_items(take contents: Contents, numbering: Numbering) -> List<Item> {
   spec headings = (old contents).headings()
   spec entries = (old contents).entries()
-  spec statuses = histories.statuses(headings, entries)
+  spec statuses = returns.statuses(headings, entries)
   proved require contents.is_indexed() and joins.are_within(headings, numbering.counts.sum())
-  claim succeeds == histories.are_clear(statuses)
+  claim succeeds == returns.are_clear(statuses)
   claim if succeeds {
-    result.map(item => item.entry()) == histories.open_entries(headings, entries)
+    result.map(item => item.entry()) == returns.open_entries(headings, entries)
   }
 
   claim if fails found {
     any across: Fault {
-      histories.is_first_unclear(across, statuses) and numbering.places(across, found)
+      returns.is_first_unclear(across, statuses) and numbering.places(across, found)
     }
   }
 
@@ -197,9 +197,9 @@ fn run(options: Options) {
       :totals => last totals.rows returned rows
         and output.are_totals(rows, inputs.entries(batch.bytes), :apart)
         and io.printed() == output.summary(rows)
-      :open_items => histories.are_clear(inputs.statuses(batch.bytes))
+      :open_items => returns.are_clear(inputs.statuses(batch.bytes))
         and io.printed() == output.listing(inputs.open_entries(batch.bytes))
-      :open_totals => histories.are_clear(inputs.statuses(batch.bytes))
+      :open_totals => returns.are_clear(inputs.statuses(batch.bytes))
         and last totals.rows returned rows
         and output.are_totals(rows, inputs.open_entries(batch.bytes), :together)
         and io.printed() == output.summary(rows)
@@ -240,7 +240,7 @@ fn run(options: Options) {
     :totals => print_totals(totals.rows(contents.items, :apart))
     :open_items => print_items(open_items(contents, numbering))
     :open_totals => print_totals(totals.rows(open_items(contents, numbering), :together))
-    :status => print_returns(tracking.returns(contents))
+    :status => print_returns(tracking.all_returns(contents))
   }
 }
 

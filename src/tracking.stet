@@ -4,7 +4,7 @@ part proofs/tracking
 import time
 import ./faults { Fault }
 import ./items { Code, Contents, Item, Notice, Transaction }
-import ./rules/histories { Key, Standing, Status, is_in_input_order, precedes }
+import ./rules/returns { Key, Standing, Status, is_in_input_order, precedes }
 import ./rules/sets { Heading }
 
 const original = Code("00")
@@ -44,10 +44,10 @@ pub spec fn State.standing(self) -> Standing {
 }
 
 // Returns them in the order in which they first appear.
-pub fn returns(contents: Contents) -> List<Return> {
+pub fn all_returns(contents: Contents) -> List<Return> {
   proved require contents.is_indexed()
   claim result.map(found => found.status())
-    == histories.statuses(contents.headings(), contents.entries())
+    == returns.statuses(contents.headings(), contents.entries())
   claim never panics
   claim terminates
 
@@ -59,31 +59,29 @@ pub fn open_items(take contents: Contents) -> List<Item> {
   spec headings = (old contents).headings()
   spec entries = (old contents).entries()
   proved require contents.is_indexed()
-  claim succeeds == histories.are_clear(histories.statuses(headings, entries))
+  claim succeeds == returns.are_clear(returns.statuses(headings, entries))
   claim if fails fault {
-    histories.is_first_unclear(fault, histories.statuses(headings, entries))
+    returns.is_first_unclear(fault, returns.statuses(headings, entries))
   }
 
   claim if succeeds {
-    result.map(item => item.entry()) == histories.open_entries(headings, entries)
+    result.map(item => item.entry()) == returns.open_entries(headings, entries)
   }
 
   claim never panics
   claim terminates
 
-  current = current_notices(returns(contents))
+  current = current_notices(all_returns(contents))
   (take contents.items).into_filtered(item => current.has(item.notice.segment))
 }
 
 // Returns the BGN numbers of the notices whose items are still expected.
 fn current_notices(found: [Return]) -> Set<Size> {
   spec statuses = found.map(each_return => each_return.status())
-  claim succeeds == histories.are_clear(statuses)
-  claim if fails fault { histories.is_first_unclear(fault, statuses) }
+  claim succeeds == returns.are_clear(statuses)
+  claim if fails fault { returns.is_first_unclear(fault, statuses) }
   claim if succeeds {
-    every segment: Size {
-      result.has(segment) == histories.is_current(segment, statuses)
-    }
+    every segment: Size { result.has(segment) == returns.is_current(segment, statuses) }
   }
 
   var current = Set<Size>(), unclear = List<Size>()
@@ -112,12 +110,12 @@ fn current_notices(found: [Return]) -> Set<Size> {
 }
 
 fn by_return(sets: [Transaction]) -> Map<ReturnKey, List<Transaction>> {
-  claim result.keys().map(key => key.bytes()) == histories.keys(headings_of(sets))
+  claim result.keys().map(key => key.bytes()) == returns.keys(headings_of(sets))
   claim every key, group in result { is_group(group, key, sets) }
 
   var groups = Map<ReturnKey, List<Transaction>>()
   for at, set in sets {
-    invariant groups.keys().map(key => key.bytes()) == histories.keys(headings_of(sets[..at]))
+    invariant groups.keys().map(key => key.bytes()) == returns.keys(headings_of(sets[..at]))
     invariant every key, group in groups { is_group(group, key, sets[..at]) }
     invariant every earlier in sets[..at] {
       earlier.notice.is_test or groups.has(key_of(earlier.notice))
@@ -141,7 +139,7 @@ fn key_of(notice: Notice) -> ReturnKey {
 fn follow(key: ReturnKey, sets: [Transaction], contents: Contents) -> Return {
   from key
   proved require contents.is_indexed() and is_group(sets, key, contents.sets)
-  claim result.status() == histories.status(key.bytes(), contents.headings(), contents.entries())
+  claim result.status() == returns.status(key.bytes(), contents.headings(), contents.entries())
 
   proof group_has_its_notices(sets, key, contents)
   history = by_date(sets)
@@ -155,7 +153,7 @@ fn follow(key: ReturnKey, sets: [Transaction], contents: Contents) -> Return {
 
 fn by_date(sets: [Transaction]) -> List<Transaction> {
   proved require is_in_input_order(headings_of(sets))
-  claim headings_of(result) == histories.by_date(headings_of(sets))
+  claim headings_of(result) == returns.by_date(headings_of(sets))
   claim is_permutation(result, sets) and result.size == sets.size
   claim every set in result { set.heading().date <= result[result.size - 1].heading().date }
 
@@ -166,11 +164,11 @@ fn by_date(sets: [Transaction]) -> List<Transaction> {
 
 fn settle(history: [Transaction], contents: Contents) -> State {
   proved require history.size > 0 and every set in history { set.spans_its_own(contents.items) }
-  claim result.standing() == histories.replay(headings_of(history), contents.entries())
+  claim result.standing() == returns.replay(headings_of(history), contents.entries())
 
   var state = apply(none, history[0], contents)
   for at in 1..history.size {
-    invariant state.standing() == histories.replay(headings_of(history)[..at], contents.entries())
+    invariant state.standing() == returns.replay(headings_of(history)[..at], contents.entries())
 
     state = apply(state, history[at], contents)
   }
@@ -183,7 +181,7 @@ fn apply(before: State?, set: Transaction, contents: Contents) -> State {
   proved require set.spans_its_own(contents.items)
   proved require if before is some(:open(current)) { current.spans_its_own(contents.items) }
   claim result.standing()
-    == histories.after(before?.standing() else :new, set.heading(), contents.entries())
+    == returns.after(before?.standing() else :new, set.heading(), contents.entries())
   claim if result is :open(current) { current.spans_its_own(contents.items) }
 
   purpose = set.notice.purpose
@@ -202,7 +200,7 @@ fn apply(before: State?, set: Transaction, contents: Contents) -> State {
 // R18. The sizes come first, so that a short notice costs little however long the open one is.
 fn are_same(one: Transaction, other: Transaction, contents: Contents) -> Bool {
   proved require one.spans_its_own(contents.items) and other.spans_its_own(contents.items)
-  claim result == histories.are_same(one.notice.segment, other.notice.segment, contents.entries())
+  claim result == returns.are_same(one.notice.segment, other.notice.segment, contents.entries())
 
   proof slices_its_entries(one, contents)
   proof slices_its_entries(other, contents)

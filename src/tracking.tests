@@ -16,7 +16,7 @@ fn verdict(input: Str) -> Text {
   batch = batch_of([input])
   (contents, _) = reader.read(batch)
   segments = contents.sets.map(set => set.notice.segment)
-  returns(contents)
+  all_returns(contents)
     .map(found => match found.state {
       :open(set) => "open {segments.find(set.notice.segment) else -1}"
       :cancelled => "cancelled"
@@ -102,7 +102,7 @@ fn standing(notices: [Sent]) -> List<Text> {
   input = traffic.write(notices)
   batch = batch_of([input])
   (contents, _) = reader.read(batch)
-  all = returns(contents)
+  all = all_returns(contents)
   found = all.first_where(
     one_return => one_return.key.sender == "MART" and one_return.key.reference == "R1"
   ) else return []

@@ -1,7 +1,7 @@
 // How the segments of some files lie among those of the same files joined.
 import ../delimiters { Delimiters }
 import ../faults { Fault, FileFault }
-import ../rules/histories
+import ../rules/returns
 import ../rules/inputs
 import ../rules/joining { all_split, joined, pieces, segment_count, splits }
 import ../rules/nesting
@@ -137,16 +137,14 @@ pub proof fn content_fault_stays_first(across: Fault, files: [[u8]]) {
 // The rest shows that `unclear` is at a segment that exists, and so is in one of the files.
 pub proof fn unclear_is_within(fault: Fault, headings: [Heading], entries: [Entry], end: Int) {
   require are_within(headings, end)
-  require histories.is_first_unclear(fault, histories.statuses(headings, entries))
+  require returns.is_first_unclear(fault, returns.statuses(headings, entries))
   claim 1 <= fault.segment <= end
 
-  prove every key in histories.keys(headings) {
-    if histories.status(key, headings, entries).standing is :unclear(segment) {
-      1 <= segment <= end
-    }
+  prove every key in returns.keys(headings) {
+    if returns.status(key, headings, entries).standing is :unclear(segment) { 1 <= segment <= end }
   } by {
-    sorts_within(histories.notices_of(key, headings), end)
-    blames_within(histories.by_date(histories.notices_of(key, headings)), entries, end)
+    sorts_within(returns.notices_of(key, headings), end)
+    blames_within(returns.by_date(returns.notices_of(key, headings)), entries, end)
   }
 }
 
@@ -163,14 +161,14 @@ pub proof fn headings_are_within(all: [splitting.Piece], end: Int) {
 
 proof fn sorts_within(notices: [Heading], end: Int) {
   require are_within(notices, end)
-  claim are_within(histories.by_date(notices), end)
+  claim are_within(returns.by_date(notices), end)
 
   if notices.size > 0 { sorts_within(notices[..notices.size - 1], end) }
 }
 
 proof fn blames_within(history: [Heading], entries: [Entry], end: Int) {
   require are_within(history, end)
-  claim if histories.replay(history, entries) is :unclear(segment) { 1 <= segment <= end }
+  claim if returns.replay(history, entries) is :unclear(segment) { 1 <= segment <= end }
 
   if history.size > 0 { blames_within(history[..history.size - 1], entries, end) }
 }

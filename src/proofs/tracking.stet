@@ -1,4 +1,4 @@
-// Carries sets and their states over to the words of rules/histories.
+// Carries sets and their states over to the words of rules/returns.
 part of tracking
 
 spec fn headings_of(sets: [Transaction]) -> [Heading] { sets.map(set => set.heading()) }
@@ -11,7 +11,7 @@ spec fn is_group(group: [Transaction], key: ReturnKey, sets: [Transaction]) -> B
 
 proof fn group_has_its_notices(group: [Transaction], key: ReturnKey, contents: Contents) {
   require contents.is_indexed(), is_group(group, key, contents.sets)
-  claim headings_of(group) == histories.notices_of(key.bytes(), contents.headings())
+  claim headings_of(group) == returns.notices_of(key.bytes(), contents.headings())
   claim is_in_input_order(headings_of(group))
   claim every set in group { set.spans_its_own(contents.items) }
 }
@@ -19,10 +19,10 @@ proof fn group_has_its_notices(group: [Transaction], key: ReturnKey, contents: C
 proof fn sorts_by_date(history: [Transaction], sets: [Transaction]) {
   require is_in_input_order(headings_of(sets)), is_permutation(history, sets)
   require history.sorted((one, other) => precedes(one.heading(), other.heading()))
-  claim headings_of(history) == histories.by_date(headings_of(sets))
+  claim headings_of(history) == returns.by_date(headings_of(sets))
 
-  spec expected = histories.by_date(headings_of(sets))
-  histories.by_date_sorts(headings_of(sets))
+  spec expected = returns.by_date(headings_of(sets))
+  returns.by_date_sorts(headings_of(sets))
   permutation_sorted(headings_of(history), expected, (one, other) => precedes(one, other))
 }
 
@@ -30,7 +30,7 @@ proof fn slices_its_entries(set: Transaction, contents: Contents) {
   require set.spans_its_own(contents.items)
 
   spec entries = contents.entries()
-  claim histories.items_of(set.notice.segment, entries) == entries[set.start..set.end]
+  claim returns.items_of(set.notice.segment, entries) == entries[set.start..set.end]
 
   spec segment = set.notice.segment
   spec (earlier, own, later) =

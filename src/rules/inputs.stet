@@ -1,6 +1,6 @@
 // What the spec makes of a whole input, by putting its three passes together (R1).
 import ../faults { Fault }
-import ./histories { Status }
+import ./returns { Status }
 import ./nesting
 import ./sets { Entry, Heading }
 import ./splitting
@@ -32,13 +32,11 @@ pub spec fn headings(input: [u8]) -> [Heading] {
 }
 
 // Where each return of a valid input stands.
-pub spec fn statuses(input: [u8]) -> [Status] {
-  histories.statuses(headings(input), entries(input))
-}
+pub spec fn statuses(input: [u8]) -> [Status] { returns.statuses(headings(input), entries(input)) }
 
 // The items of its open returns.
 pub spec fn open_entries(input: [u8]) -> [Entry] {
-  histories.open_entries(headings(input), entries(input))
+  returns.open_entries(headings(input), entries(input))
 }
 
 // It's the first fault of the earliest pass that has one.

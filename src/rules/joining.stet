@@ -1,6 +1,6 @@
 // What the spec makes of several files (R20). Each has to hold whole interchanges (NOTES.md).
 import ../faults { Fault, FileFault }
-import ./histories
+import ./returns
 import ./inputs
 import ./nesting
 import ./splitting { Piece }
@@ -60,7 +60,7 @@ pub spec fn is_first_fault(found: FileFault, files: [[u8]]) -> Bool {
 pub spec fn is_first_unclear(found: FileFault, files: [[u8]]) -> Bool {
   any across: Fault {
     is_same_fault(found, across, files)
-      and histories.is_first_unclear(across, inputs.statuses(joined(files)))
+      and returns.is_first_unclear(across, inputs.statuses(joined(files)))
   }
 }
 

@@ -2,7 +2,7 @@
 // too little, against the rules for a single input.
 import ../faults { FileFault }
 import ../proofs/joins
-import ./histories
+import ./returns
 import ./inputs
 import ./joining { joined, pieces }
 
@@ -12,7 +12,7 @@ pub proof fn one_file_is_a_single_input(file: [u8], found: FileFault) {
   claim joining.is_first_empty(0, [file]) == inputs.is_empty(file)
   claim if joining.is_first_fault(found, [file]) { inputs.is_first_fault(found.fault, file) }
   claim if joining.is_first_unclear(found, [file]) {
-    histories.is_first_unclear(found.fault, inputs.statuses(file))
+    returns.is_first_unclear(found.fault, inputs.statuses(file))
   }
 }
 

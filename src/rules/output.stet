@@ -1,6 +1,6 @@
 // What the spec says is printed.
 import ../totals { Purposes, Row }
-import ./histories { Status }
+import ./returns { Status }
 import ./numerals
 import ./sets { Entry }
 

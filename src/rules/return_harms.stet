@@ -1,7 +1,7 @@
 // What must never happen to a return (P7, P8 and P11), put without the steps of R17. As in
 // harms.stet, these check the rules, since a mistake in them would otherwise be proved of the code
 // too.
-import ./histories {
+import ./returns {
   Key, by_date, is_in_input_order, items_of, key_of, notices_of, open_entries, precedes, replay,
   status,
 }
@@ -22,7 +22,7 @@ pub proof fn no_stale_item_is_listed(headings: [Heading], entries: [Entry], entr
   require is_in_input_order(headings), open_entries(headings, entries).has(entry)
   claim any source in headings { source.segment == entry.notice and stands(source, headings) }
 
-  prove every key in histories.keys(headings) {
+  prove every key in returns.keys(headings) {
     if status(key, headings, entries).standing == :open(entry.notice) {
       any source in headings { source.segment == entry.notice and stands(source, headings) }
     }
@@ -64,7 +64,7 @@ pub proof fn only_a_replacement_reopens(
 
   spec notices = notices_of(key_of(source), headings)
   is_listed_by_its_own(headings, entries, source)
-  histories.by_date_sorts(notices)
+  returns.by_date_sorts(notices)
   is_replaced_since(by_date(notices), entries, cancellation)
 }
 
@@ -96,7 +96,7 @@ pub proof fn no_open_item_is_lost(headings: [Heading], entries: [Entry], key: Ke
 
   opens_with_its_own(key, headings, entries, segment)
   has_every_key(headings)
-  keeps_a_current_notice(segment, histories.statuses(headings, entries), entries)
+  keeps_a_current_notice(segment, returns.statuses(headings, entries), entries)
 }
 
 // P8. Two inputs that agree on a return's own notices and their items agree on that return,
@@ -115,23 +115,21 @@ pub proof fn no_other_notice_matters(
 
   claim status(key, headings, entries) == status(key, other_headings, other_entries)
 
-  histories.by_date_sorts(notices_of(key, headings))
+  returns.by_date_sorts(notices_of(key, headings))
   replays_alike(by_date(notices_of(key, headings)), entries, other_entries)
 }
 
 // The rest of this file is only steps toward those.
 
 proof fn has_every_key(headings: [Heading]) {
-  claim every notice in headings {
-    notice.is_test or histories.keys(headings).has(key_of(notice))
-  }
+  claim every notice in headings { notice.is_test or returns.keys(headings).has(key_of(notice)) }
 
   if headings.size > 0 { has_every_key(headings[..headings.size - 1]) }
 }
 
-proof fn keeps_a_current_notice(segment: Int, all: [histories.Status], entries: [Entry]) {
-  require histories.is_current(segment, all)
-  claim items_of(segment, entries.filter(entry => histories.is_current(entry.notice, all)))
+proof fn keeps_a_current_notice(segment: Int, all: [returns.Status], entries: [Entry]) {
+  require returns.is_current(segment, all)
+  claim items_of(segment, entries.filter(entry => returns.is_current(entry.notice, all)))
     == items_of(segment, entries)
 
   if entries.size > 0 {
@@ -176,7 +174,7 @@ proof fn opens_with_its_own(key: Key, headings: [Heading], entries: [Entry], seg
   }
 
   spec history = by_date(notices_of(key, headings))
-  histories.by_date_sorts(notices_of(key, headings))
+  returns.by_date_sorts(notices_of(key, headings))
   has_a_source(history, entries)
   prove every at in 0..history.size {
     if is_source(history, at, segment) {
@@ -190,7 +188,7 @@ proof fn is_listed_by_its_own(headings: [Heading], entries: [Entry], notice: Hea
   claim items_of(notice.segment, open_entries(headings, entries)).is_empty()
     or status(key_of(notice), headings, entries).standing == :open(notice.segment)
 
-  prove every key in histories.keys(headings) {
+  prove every key in returns.keys(headings) {
     if status(key, headings, entries).standing == :open(notice.segment) { key == key_of(notice) }
   } by {
     opens_with_its_own(key, headings, entries, notice.segment)
