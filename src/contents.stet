@@ -4,7 +4,7 @@ part proofs/contents
 import time
 import ./elements
 import ./faults { Fault }
-import ./items { Code, Contents, Item, Notice, Transaction }
+import ./items { Code, Contents, Item, Notice, NoticeHeading }
 import ./quantities { Thousandths }
 import ./rules/forms
 import ./rules/nesting
@@ -56,7 +56,7 @@ pub fn read(input: [u8]) -> Contents {
   while rest.next() is some(segment) {
     invariant rest.whole == whole and rest.last_id() is :isa | :gs | :se | :ge | :iea
     invariant sets.is_sound_before(all, rest.last_number) and lists(found, all, rest.last_number)
-    invariant has_sets(found, all, rest.last_number)
+    invariant has_notices(found, all, rest.last_number)
     invariant if rest.last_number > 0 {
       origin is some(known) and known.is_from(all[latest(all, rest.last_number, :isa)])
     }
@@ -78,7 +78,7 @@ fn read_set(origin: Origin, edit rest: Segments, edit found: Contents) {
   spec start = (old rest).last_number
   proved require is_in_order(rest.whole) and rest.last_id() is :st
   proved require sets.is_sound_before(all, start) and lists(found, all, start)
-  proved require has_sets(found, all, start) and origin.is_from(all[latest(all, start, :isa)])
+  proved require has_notices(found, all, start) and origin.is_from(all[latest(all, start, :isa)])
   claim rest.whole == old rest.whole
   claim if fails fault { sets.is_found_at(fault, all, rest.last_number - 1) }
   claim if succeeds {
@@ -89,12 +89,12 @@ fn read_set(origin: Origin, edit rest: Segments, edit found: Contents) {
       and latest(all, rest.last_number, :isa) == latest(all, start, :isa)
   }
 
-  claim if succeeds { has_sets(found, all, rest.last_number) }
+  claim if succeeds { has_notices(found, all, rest.last_number) }
 
   first = next_in_set(edit rest)
   if first.id is not :bgn { fail first.fault(:missing_segment) }
   (purpose, reference, date) = read_beginning(first)
-  notice = Frozen.of(Notice {
+  heading = Frozen.of(NoticeHeading {
     segment: first.number,
     sender_qualifier: origin.qualifier,
     sender: origin.sender,
@@ -116,12 +116,13 @@ fn read_set(origin: Origin, edit rest: Segments, edit found: Contents) {
     invariant latest(all, at, :st) == start - 1 and latest(all, at, :bgn) == start
     invariant not sets.ends_item_without_disposition(all, at)
     invariant sets.headings(all, at) == sets.headings(all, start + 1)
-    invariant found.sets == (old found).sets and extends(found.items, (old found).items, start + 1)
+    invariant found.notices == (old found).notices
+      and extends(found.items, (old found).items, start + 1)
     decreases all.size - rest.last_number
 
     line = read_item_line(boundary)
     (own, next_boundary) = read_to_boundary(edit rest)
-    found.items.push(complete_item(notice, line, own, defaults))
+    found.items.push(complete_item(heading, line, own, defaults))
 
     // These keep the search for the invariant's proof short.
     prove found.items[found.items.size - 1].entry() == sets.entry_at(all, at)
@@ -131,10 +132,10 @@ fn read_set(origin: Origin, edit rest: Segments, edit found: Contents) {
     boundary = next_boundary
   }
 
-  found.sets.push(Transaction { notice, start: first_item, end: found.items.size })
-  spec set = found.sets[found.sets.size - 1]
-  prove set.heading() == sets.heading_at(all, start)
-  proof stays_indexed(old found, found, set, start, rest.last_number)
+  found.notices.push(Notice { heading, start: first_item, end: found.items.size })
+  spec notice = found.notices[found.notices.size - 1]
+  prove notice.heading.bytes() == sets.heading_at(all, start)
+  proof stays_indexed(old found, found, notice, start, rest.last_number)
 }
 
 // Reads up to the next BLI or SE. Returns what the RDR on the way said, and that BLI or SE. It
@@ -196,7 +197,7 @@ fn next_in_set(edit rest: Segments) -> Segment {
 // An item takes its disposition and its reason, each separately, from its own RDR or else from its
 // set's defaults (R14).
 fn complete_item(
-  notice: Frozen<Notice>,
+  heading: Frozen<NoticeHeading>,
   line: ItemLine,
   own: Handling,
   defaults: Handling,
@@ -218,7 +219,7 @@ fn complete_item(
 
   // The rest is its own BLI's and its own set's.
   claim if succeeds {
-    result.notice == notice
+    result.heading == heading
       and result.qualifier == line.qualifier
       and result.product == line.product
       and result.quantity == line.quantity
@@ -230,7 +231,7 @@ fn complete_item(
     else fail Fault { kind: :no_disposition, segment: line.segment }
 
   Item {
-    notice,
+    heading,
     qualifier: line.qualifier,
     product: line.product,
     quantity: line.quantity,

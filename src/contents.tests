@@ -16,8 +16,8 @@ test "an item has its set's details, and its sender and reference lose only trai
   input =
     Header { sender: " MY SHOP" }.with_sets(["BGN*13* R 1 *00010203~BLI*UP*111*1.5*LB~RDR*RT*DMG~"])
   [item] = read(input).items else panic("there's one item")
-  expect item.notice.sender == " MY SHOP" and item.notice.reference == " R 1"
-  expect item.notice.purpose == Code("13") and "{item.notice.date}" == "0001-02-03"
+  expect item.heading.sender == " MY SHOP" and item.heading.reference == " R 1"
+  expect item.heading.purpose == Code("13") and "{item.heading.date}" == "0001-02-03"
   expect item.qualifier == Code("UP") and item.product == "111"
   expect item.quantity == 1500 and item.unit == Code("LB")
   expect item.disposition == Code("RT") and item.reason == "DMG"
@@ -25,8 +25,8 @@ test "an item has its set's details, and its sender and reference lose only trai
 
 test "a header's elements that have no form may be only spaces" {
   input = Header { sender_qualifier: "  ", sender: "" }.with_sets([bgn])
-  [set] = read(input).sets else panic("there's one set")
-  expect set.notice.sender_qualifier == Code("  ") and set.notice.sender == ""
+  [notice] = read(input).notices else panic("there's one notice")
+  expect notice.heading.sender_qualifier == Code("  ") and notice.heading.sender == ""
 }
 
 test "a component separator among spaces is still refused, even if it's a tab" {
@@ -37,15 +37,16 @@ test "a component separator among spaces is still refused, even if it's a tab" {
 test "every set is kept with its own items, even if it has none" {
   input = with_sets(["{bgn}RDR*RT~BLI*UP*a*1~BLI*UP*b*1~", bgn, "{bgn}BLI*UP*c*1~RDR*RT~"])
   found = read(input)
-  expect found.sets.map(set => set.notice.segment) == [4, 10, 13]
-  expect found.sets.map(set => found.items_of(set).map(item => item.product).join(" "))
+  expect found.notices.map(notice => notice.heading.segment) == [4, 10, 13]
+  expect found.notices.map(notice => found.items_of(notice).map(item => item.product).join(" "))
     == ["a b", "", "c"]
 }
 
 test "a notice has its own interchange's ISA05, and is a test only if its ISA15 is T or t" {
   usage = each("T", "P", "t", "I", " ")
   input = Header { sender_qualifier: "01", usage }.with_sets([bgn]) + with_sets([bgn])
-  expect read(input).sets.map(set => (set.notice.sender_qualifier, set.notice.is_test))
+  expect read(input).notices
+      .map(notice => (notice.heading.sender_qualifier, notice.heading.is_test))
     == [(Code("01"), usage is "T" | "t"), (Code("ZZ"), false)]
 }
 

@@ -20,8 +20,8 @@ pub fn Code.new(text: Str) -> Code {
 
 pub spec fn Code.bytes(self) -> [u8] { [@first, @second] }
 
-// What all the items of one transaction set have in common.
-pub data Notice {
+// What a notice says apart from its items. It comes from the BGN and the ISA above that.
+pub data NoticeHeading {
   segment: Size,  // its BGN's number, which tells it from every other notice
   sender_qualifier: Code,
   sender: Text,
@@ -32,9 +32,9 @@ pub data Notice {
 }
 
 // A returned item, with its set's defaults filled in. An input can hold six million of these, so
-// they share their notice and borrow their text from the input.
+// they share their notice's heading and borrow their text from the input.
 pub data Item {
-  notice: Frozen<Notice>,
+  heading: Frozen<NoticeHeading>,
   qualifier: Code,
   product: Str,
   quantity: Thousandths,
@@ -43,57 +43,60 @@ pub data Item {
   reason: Str?,
 }
 
-// A transaction set. Its items are at `start..end` among the input's, and there may be none.
-pub data Transaction { notice: Frozen<Notice>, start: Size, end: Size }
+// A notice is one set (R16). Its items are at `start..end` among the input's, and there may be
+// none.
+pub data Notice { heading: Frozen<NoticeHeading>, start: Size, end: Size }
 
 // Both lists are in input order.
-pub data Contents { sets: List<Transaction> = [], items: List<Item> = [] }
+pub data Contents { notices: List<Notice> = [], items: List<Item> = [] }
 
-// No two sets share a BGN, and each spans just its own items.
+// No two notices share a BGN, and each spans just its own items.
 pub spec fn Contents.is_indexed(self) -> Bool {
-  (every set in @sets { set.spans_its_own(@items) })
-    and (every later in 0..@sets.size {
-      every earlier in 0..later { @sets[earlier].notice.segment < @sets[later].notice.segment }
+  (every notice in @notices { notice.spans_its_own(@items) })
+    and (every later in 0..@notices.size {
+      every earlier in 0..later {
+        @notices[earlier].heading.segment < @notices[later].heading.segment
+      }
     })
 }
 
-pub spec fn Transaction.spans_its_own(self, items: [Item]) -> Bool {
+pub spec fn Notice.spans_its_own(self, items: [Item]) -> Bool {
   @start <= @end <= items.size
     and (every at in 0..items.size {
-      (@start <= at < @end) == (items[at].notice.segment == @notice.segment)
+      (@start <= at < @end) == (items[at].heading.segment == @heading.segment)
     })
 }
 
-pub fn Contents.items_of(self, set: Transaction) -> [Item] {
-  proved require set.start <= set.end <= @items.size
+pub fn Contents.items_of(self, notice: Notice) -> [Item] {
+  proved require notice.start <= notice.end <= @items.size
 
-  @items[set.start..set.end]
+  @items[notice.start..notice.end]
 }
 
 // These four are what claims compare with the spec.
-pub spec fn Contents.headings(self) -> [Heading] { @sets.map(set => set.heading()) }
+pub spec fn Contents.headings(self) -> [Heading] { @notices.map(notice => notice.heading.bytes()) }
 
 pub spec fn Contents.entries(self) -> [Entry] { @items.map(item => item.entry()) }
 
-pub spec fn Transaction.heading(self) -> Heading {
+pub spec fn NoticeHeading.bytes(self) -> Heading {
   Heading {
-    segment: @notice.segment,
-    sender_qualifier: @notice.sender_qualifier.bytes(),
-    sender: @notice.sender,
-    is_test: @notice.is_test,
-    reference: @notice.reference,
-    purpose: @notice.purpose.bytes(),
-    date: date_number(@notice.date),
+    segment: @segment,
+    sender_qualifier: @sender_qualifier.bytes(),
+    sender: @sender,
+    is_test: @is_test,
+    reference: @reference,
+    purpose: @purpose.bytes(),
+    date: date_number(@date),
   }
 }
 
 pub spec fn Item.entry(self) -> Entry {
   Entry {
-    notice: @notice.segment,
-    sender: @notice.sender,
-    reference: @notice.reference,
-    purpose: @notice.purpose.bytes(),
-    date: date_number(@notice.date),
+    notice: @heading.segment,
+    sender: @heading.sender,
+    reference: @heading.reference,
+    purpose: @heading.purpose.bytes(),
+    date: date_number(@heading.date),
     qualifier: @qualifier.bytes(),
     product: @product,
     quantity: @quantity,

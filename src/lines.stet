@@ -8,9 +8,9 @@ import ./tracking { Return }
 pub fn of_item(item: Item) -> Text {
   claim result == output.item_line(item.entry())
 
-  notice = item.notice
+  heading = item.heading
   quantity = quantities.format(item.quantity)
-  var line = "{notice.sender}\t{notice.reference}\t{notice.purpose}\t{notice.date}\t"
+  var line = "{heading.sender}\t{heading.reference}\t{heading.purpose}\t{heading.date}\t"
   line.add("{item.qualifier}\t{item.product}\t{quantity}\t{item.unit}\t")
   line.add("{item.disposition}\t{item.reason else ""}\n")
   line

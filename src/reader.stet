@@ -1,4 +1,4 @@
-// Checks a whole input, and returns its sets and their items.
+// Checks a whole input, and returns its notices and their items.
 import ./batches { Batch }
 import ./contents
 import ./envelopes
@@ -22,7 +22,7 @@ pub fn read(batch: Batch) -> (Contents, Numbering) {
   claim never panics
   claim terminates
 
-  // It accepts every valid input and no other, and returns just that input's sets and items, in
+  // It accepts every valid input and no other, and returns just that input's notices and items, in
   // order.
   claim succeeds == joining.are_valid(files)
   claim if succeeds {

@@ -17,7 +17,7 @@ pub data Total { count: Int = 0, sum: Sum = 0 }
 pub data Row { category: Category, total: Total }
 
 spec fn belongs(item: Item, category: Category) -> Bool {
-  (category.purpose is none or item.notice.purpose == category.purpose)
+  (category.purpose is none or item.heading.purpose == category.purpose)
     and item.disposition == category.disposition
     and item.unit == category.unit
 }
@@ -88,7 +88,7 @@ fn by_category(items: [Item], purposes: Purposes) -> Map<Category, Total> {
 }
 
 fn category_of(item: Item, purposes: Purposes) -> Category {
-  purpose: Code? = if purposes is :apart { item.notice.purpose } else { none }
+  purpose: Code? = if purposes is :apart { item.heading.purpose } else { none }
   Category { purpose, disposition: item.disposition, unit: item.unit }
 }
 

@@ -3,7 +3,7 @@ part proofs/tracking
 
 import time
 import ./faults { Fault }
-import ./items { Code, Contents, Item, Notice, Transaction }
+import ./items { Code, Contents, Item, Notice, NoticeHeading }
 import ./rules/returns { Key, Standing, Status, is_in_input_order, precedes }
 import ./rules/sets { Heading }
 
@@ -12,9 +12,9 @@ const cancellation = Code("01")
 const replacement = Code("05")
 const duplicate = Code("07")
 
-// An open return has the items of one set. An unclear one has the number of the BGN that made it
+// An open return has the items of one notice. An unclear one has the number of the BGN that made it
 // so.
-pub type State = open(Transaction) | cancelled | unclear(segment: Size)
+pub type State = open(Notice) | cancelled | unclear(segment: Size)
 
 pub data Return { key: ReturnKey, state: State, latest: time.Date, notices: Size }
 
@@ -37,7 +37,7 @@ pub spec fn ReturnKey.bytes(self) -> Key {
 
 pub spec fn State.standing(self) -> Standing {
   match self {
-    :open(set) => :open(set.notice.segment)
+    :open(notice) => :open(notice.heading.segment)
     :cancelled => :cancelled
     :unclear(segment) => :unclear(segment)
   }
@@ -51,7 +51,7 @@ pub fn all_returns(contents: Contents) -> List<Return> {
   claim never panics
   claim terminates
 
-  by_return(contents.sets).map((key, sets) => follow(key, sets, contents))
+  by_return(contents.notices).map((key, notices) => follow(key, notices, contents))
 }
 
 // Returns the items of the returns that end open, in input order. Fails if any ends unclear.
@@ -72,7 +72,7 @@ pub fn open_items(take contents: Contents) -> List<Item> {
   claim terminates
 
   current = current_notices(all_returns(contents))
-  (take contents.items).into_filtered(item => current.has(item.notice.segment))
+  (take contents.items).into_filtered(item => current.has(item.heading.segment))
 }
 
 // Returns the BGN numbers of the notices whose items are still expected.
@@ -99,7 +99,7 @@ fn current_notices(found: [Return]) -> Set<Size> {
     }
 
     match each_return.state {
-      :open(set) => _ = current.add(set.notice.segment)
+      :open(notice) => _ = current.add(notice.heading.segment)
       :cancelled => {}
       :unclear(segment) => unclear.push(segment)
     }
@@ -109,61 +109,66 @@ fn current_notices(found: [Return]) -> Set<Size> {
   current
 }
 
-fn by_return(sets: [Transaction]) -> Map<ReturnKey, List<Transaction>> {
-  claim result.keys().map(key => key.bytes()) == returns.keys(headings_of(sets))
-  claim every key, group in result { is_group(group, key, sets) }
+fn by_return(notices: [Notice]) -> Map<ReturnKey, List<Notice>> {
+  claim result.keys().map(key => key.bytes()) == returns.keys(headings_of(notices))
+  claim every key, group in result { is_group(group, key, notices) }
 
-  var groups = Map<ReturnKey, List<Transaction>>()
-  for at, set in sets {
-    invariant groups.keys().map(key => key.bytes()) == returns.keys(headings_of(sets[..at]))
-    invariant every key, group in groups { is_group(group, key, sets[..at]) }
-    invariant every earlier in sets[..at] {
-      earlier.notice.is_test or groups.has(key_of(earlier.notice))
+  var groups = Map<ReturnKey, List<Notice>>()
+  for at, notice in notices {
+    invariant groups.keys().map(key => key.bytes()) == returns.keys(headings_of(notices[..at]))
+    invariant every key, group in groups { is_group(group, key, notices[..at]) }
+    invariant every earlier in notices[..at] {
+      earlier.heading.is_test or groups.has(key_of(earlier.heading))
     }
 
-    if not set.notice.is_test { groups.get_or_insert(key_of(set.notice), []).push(set) }
+    if not notice.heading.is_test {
+      groups.get_or_insert(key_of(notice.heading), []).push(notice)
+    }
   }
 
   groups
 }
 
-fn key_of(notice: Notice) -> ReturnKey {
+fn key_of(heading: NoticeHeading) -> ReturnKey {
   ReturnKey {
-    sender_qualifier: notice.sender_qualifier,
-    sender: notice.sender,
-    reference: notice.reference,
+    sender_qualifier: heading.sender_qualifier,
+    sender: heading.sender,
+    reference: heading.reference,
   }
 }
 
-// `sets` is one return's, in input order.
-fn follow(key: ReturnKey, sets: [Transaction], contents: Contents) -> Return {
+// `notices` is one return's, in input order.
+fn follow(key: ReturnKey, notices: [Notice], contents: Contents) -> Return {
   from key
-  proved require contents.is_indexed() and is_group(sets, key, contents.sets)
+  proved require contents.is_indexed() and is_group(notices, key, contents.notices)
   claim result.status() == returns.status(key.bytes(), contents.headings(), contents.entries())
 
-  proof group_has_its_notices(sets, key, contents)
-  history = by_date(sets)
+  proof group_has_its_notices(notices, key, contents)
+  history = by_date(notices)
   Return {
     key,
     state: settle(history, contents),
-    latest: history[history.size - 1].notice.date,
+    latest: history[history.size - 1].heading.date,
     notices: history.size,
   }
 }
 
-fn by_date(sets: [Transaction]) -> List<Transaction> {
-  proved require is_in_input_order(headings_of(sets))
-  claim headings_of(result) == returns.by_date(headings_of(sets))
-  claim is_permutation(result, sets) and result.size == sets.size
-  claim every set in result { set.heading().date <= result[result.size - 1].heading().date }
+fn by_date(notices: [Notice]) -> List<Notice> {
+  proved require is_in_input_order(headings_of(notices))
+  claim headings_of(result) == returns.by_date(headings_of(notices))
+  claim is_permutation(result, notices) and result.size == notices.size
+  claim every notice in result {
+    notice.heading.bytes().date <= result[result.size - 1].heading.bytes().date
+  }
 
-  history = sets.sorted_by(set => (set.notice.date, set.notice.segment))
-  proof sorts_by_date(history, sets)
+  history = notices.sorted_by(notice => (notice.heading.date, notice.heading.segment))
+  proof sorts_by_date(history, notices)
   history
 }
 
-fn settle(history: [Transaction], contents: Contents) -> State {
-  proved require history.size > 0 and every set in history { set.spans_its_own(contents.items) }
+fn settle(history: [Notice], contents: Contents) -> State {
+  proved require history.size > 0
+    and every notice in history { notice.spans_its_own(contents.items) }
   claim result.standing() == returns.replay(headings_of(history), contents.entries())
 
   var state = apply(none, history[0], contents)
@@ -177,30 +182,30 @@ fn settle(history: [Transaction], contents: Contents) -> State {
 }
 
 // R17. A return that's new has no state yet.
-fn apply(before: State?, set: Transaction, contents: Contents) -> State {
-  proved require set.spans_its_own(contents.items)
+fn apply(before: State?, notice: Notice, contents: Contents) -> State {
+  proved require notice.spans_its_own(contents.items)
   proved require if before is some(:open(current)) { current.spans_its_own(contents.items) }
   claim result.standing()
-    == returns.after(before?.standing() else :new, set.heading(), contents.entries())
+    == returns.after(before?.standing() else :new, notice.heading.bytes(), contents.entries())
   claim if result is :open(current) { current.spans_its_own(contents.items) }
 
-  purpose = set.notice.purpose
-  if purpose == replacement { return :open(set) }
+  purpose = notice.heading.purpose
+  if purpose == replacement { return :open(notice) }
   if purpose == cancellation { return :cancelled }
-  if purpose == duplicate { return before else :open(set) }
+  if purpose == duplicate { return before else :open(notice) }
   match before {
     some(:unclear(segment)) => :unclear(segment)
-    none if purpose == original => :open(set)
-    some(:open(current)) if purpose == original and are_same(current, set, contents) =>
+    none if purpose == original => :open(notice)
+    some(:open(current)) if purpose == original and are_same(current, notice, contents) =>
       :open(current)
-    else => :unclear(set.notice.segment)
+    else => :unclear(notice.heading.segment)
   }
 }
 
 // R18. The sizes come first, so that a short notice costs little however long the open one is.
-fn are_same(one: Transaction, other: Transaction, contents: Contents) -> Bool {
+fn are_same(one: Notice, other: Notice, contents: Contents) -> Bool {
   proved require one.spans_its_own(contents.items) and other.spans_its_own(contents.items)
-  claim result == returns.are_same(one.notice.segment, other.notice.segment, contents.entries())
+  claim result == returns.are_same(one.heading.segment, other.heading.segment, contents.entries())
 
   proof slices_its_entries(one, contents)
   proof slices_its_entries(other, contents)

@@ -15,10 +15,10 @@ const two = "BLI*UP*a*2~RDR*RT~"
 fn verdict(input: Str) -> Text {
   batch = batch_of([input])
   (contents, _) = reader.read(batch)
-  segments = contents.sets.map(set => set.notice.segment)
+  segments = contents.notices.map(each_notice => each_notice.heading.segment)
   all_returns(contents)
     .map(found => match found.state {
-      :open(set) => "open {segments.find(set.notice.segment) else -1}"
+      :open(current) => "open {segments.find(current.heading.segment) else -1}"
       :cancelled => "cancelled"
       :unclear(segment) => "unclear {segments.find(segment) else -1}"
     })
@@ -107,8 +107,8 @@ fn standing(notices: [Sent]) -> List<Text> {
     one_return => one_return.key.sender == "MART" and one_return.key.reference == "R1"
   ) else return []
   var printed: List<Text> = [lines.of_return(found)]
-  if found.state is :open(set) {
-    printed.append(contents.items_of(set).map(item => lines.of_item(item)))
+  if found.state is :open(current) {
+    printed.append(contents.items_of(current).map(item => lines.of_item(item)))
   }
 
   printed

@@ -26,8 +26,8 @@ spec fn lists(found: Contents, all: [Piece], end: Int) -> Bool {
   0 <= end <= all.size and found.items.map(item => item.entry()) == sets.entries(all, end)
 }
 
-// `found` has the sets whose BGNs are before `end`.
-spec fn has_sets(found: Contents, all: [Piece], end: Int) -> Bool {
+// `found` has the notices whose BGNs are before `end`.
+spec fn has_notices(found: Contents, all: [Piece], end: Int) -> Bool {
   0 <= end <= all.size
     and found.headings() == sets.headings(all, end)
     and is_indexed_before(found, end)
@@ -36,23 +36,23 @@ spec fn has_sets(found: Contents, all: [Piece], end: Int) -> Bool {
 spec fn is_indexed_before(found: Contents, end: Int) -> Bool {
   opaque
   found.is_indexed()
-    and (every set in found.sets { set.notice.segment <= end })
-    and (every item in found.items { item.notice.segment <= end })
+    and (every notice in found.notices { notice.heading.segment <= end })
+    and (every item in found.items { item.heading.segment <= end })
 }
 
 // `items` is `earlier`, followed by those of the notice at `segment`.
 spec fn extends(items: [Item], earlier: [Item], segment: Int) -> Bool {
   earlier.size <= items.size
     and (every at in 0..items.size {
-      items[at].notice.segment
-        == if at < earlier.size { earlier[at].notice.segment } else { segment }
+      items[at].heading.segment
+        == if at < earlier.size { earlier[at].heading.segment } else { segment }
     })
 }
 
-proof fn stays_indexed(before: Contents, after: Contents, set: Transaction, start: Int, end: Int) {
-  require is_indexed_before(before, start), set.notice.segment == start + 1 <= end
-  require after.sets == before.sets + [set], extends(after.items, before.items, start + 1)
-  require set.start == before.items.size, set.end == after.items.size
+proof fn stays_indexed(before: Contents, after: Contents, notice: Notice, start: Int, end: Int) {
+  require is_indexed_before(before, start), notice.heading.segment == start + 1 <= end
+  require after.notices == before.notices + [notice], extends(after.items, before.items, start + 1)
+  require notice.start == before.items.size, notice.end == after.items.size
   claim is_indexed_before(after, end)
 }
 

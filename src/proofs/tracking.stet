@@ -1,40 +1,43 @@
-// Carries sets and their states over to the words of rules/returns.
+// Carries notices and their states over to the words of rules/returns.
 part of tracking
 
-spec fn headings_of(sets: [Transaction]) -> [Heading] { sets.map(set => set.heading()) }
-
-// `group` is all of one return's sets, and there are some.
-spec fn is_group(group: [Transaction], key: ReturnKey, sets: [Transaction]) -> Bool {
-  group.size > 0
-    and group == sets.filter(set => not set.notice.is_test and key_of(set.notice) == key)
+spec fn headings_of(notices: [Notice]) -> [Heading] {
+  notices.map(notice => notice.heading.bytes())
 }
 
-proof fn group_has_its_notices(group: [Transaction], key: ReturnKey, contents: Contents) {
-  require contents.is_indexed(), is_group(group, key, contents.sets)
+// `group` is all of one return's notices, and there are some.
+spec fn is_group(group: [Notice], key: ReturnKey, notices: [Notice]) -> Bool {
+  group.size > 0
+    and group
+      == notices.filter(notice => not notice.heading.is_test and key_of(notice.heading) == key)
+}
+
+proof fn group_has_its_notices(group: [Notice], key: ReturnKey, contents: Contents) {
+  require contents.is_indexed(), is_group(group, key, contents.notices)
   claim headings_of(group) == returns.notices_of(key.bytes(), contents.headings())
   claim is_in_input_order(headings_of(group))
-  claim every set in group { set.spans_its_own(contents.items) }
+  claim every notice in group { notice.spans_its_own(contents.items) }
 }
 
-proof fn sorts_by_date(history: [Transaction], sets: [Transaction]) {
-  require is_in_input_order(headings_of(sets)), is_permutation(history, sets)
-  require history.sorted((one, other) => precedes(one.heading(), other.heading()))
-  claim headings_of(history) == returns.by_date(headings_of(sets))
+proof fn sorts_by_date(history: [Notice], notices: [Notice]) {
+  require is_in_input_order(headings_of(notices)), is_permutation(history, notices)
+  require history.sorted((one, other) => precedes(one.heading.bytes(), other.heading.bytes()))
+  claim headings_of(history) == returns.by_date(headings_of(notices))
 
-  spec expected = returns.by_date(headings_of(sets))
-  returns.by_date_sorts(headings_of(sets))
+  spec expected = returns.by_date(headings_of(notices))
+  returns.by_date_sorts(headings_of(notices))
   permutation_sorted(headings_of(history), expected, (one, other) => precedes(one, other))
 }
 
-proof fn slices_its_entries(set: Transaction, contents: Contents) {
-  require set.spans_its_own(contents.items)
+proof fn slices_its_entries(notice: Notice, contents: Contents) {
+  require notice.spans_its_own(contents.items)
 
   spec entries = contents.entries()
-  claim returns.items_of(set.notice.segment, entries) == entries[set.start..set.end]
+  claim returns.items_of(notice.heading.segment, entries) == entries[notice.start..notice.end]
 
-  spec segment = set.notice.segment
+  spec segment = notice.heading.segment
   spec (earlier, own, later) =
-    (entries[..set.start], entries[set.start..set.end], entries[set.end..])
+    (entries[..notice.start], entries[notice.start..notice.end], entries[notice.end..])
   filter_none(earlier, entry => entry.notice == segment)
   filter_all(own, entry => entry.notice == segment)
   filter_none(later, entry => entry.notice == segment)
