@@ -95,7 +95,7 @@ fn read_set(origin: Origin, edit rest: Segments, edit found: Contents) {
   if first.id is not :bgn { fail first.fault(:missing_segment) }
   (purpose, reference, date) = read_beginning(first)
   heading = Frozen.of(NoticeHeading {
-    segment: first.number,
+    bgn_number: first.number,
     sender_qualifier: origin.qualifier,
     sender: origin.sender,
     is_test: origin.is_test,

@@ -37,7 +37,7 @@ test "a component separator among spaces is still refused, even if it's a tab" {
 test "every set is kept with its own items, even if it has none" {
   input = with_sets(["{bgn}RDR*RT~BLI*UP*a*1~BLI*UP*b*1~", bgn, "{bgn}BLI*UP*c*1~RDR*RT~"])
   found = read(input)
-  expect found.notices.map(notice => notice.heading.segment) == [4, 10, 13]
+  expect found.notices.map(notice => notice.heading.bgn_number) == [4, 10, 13]
   expect found.notices.map(notice => found.items_of(notice).map(item => item.product).join(" "))
     == ["a b", "", "c"]
 }

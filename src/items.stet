@@ -22,7 +22,7 @@ pub spec fn Code.bytes(self) -> [u8] { [@first, @second] }
 
 // What a notice says apart from its items. It comes from the BGN and the ISA above that.
 pub data NoticeHeading {
-  segment: Size,  // its BGN's number, which tells it from every other notice
+  bgn_number: Size,  // its BGN's segment number, which tells it from every other notice
   sender_qualifier: Code,
   sender: Text,
   is_test: Bool,
@@ -55,7 +55,7 @@ pub spec fn Contents.is_indexed(self) -> Bool {
   (every notice in @notices { notice.spans_its_own(@items) })
     and (every later in 0..@notices.size {
       every earlier in 0..later {
-        @notices[earlier].heading.segment < @notices[later].heading.segment
+        @notices[earlier].heading.bgn_number < @notices[later].heading.bgn_number
       }
     })
 }
@@ -63,7 +63,7 @@ pub spec fn Contents.is_indexed(self) -> Bool {
 pub spec fn Notice.spans_its_own(self, items: [Item]) -> Bool {
   @start <= @end <= items.size
     and (every at in 0..items.size {
-      (@start <= at < @end) == (items[at].heading.segment == @heading.segment)
+      (@start <= at < @end) == (items[at].heading.bgn_number == @heading.bgn_number)
     })
 }
 
@@ -80,7 +80,7 @@ pub spec fn Contents.entries(self) -> [Entry] { @items.map(item => item.entry())
 
 pub spec fn NoticeHeading.bytes(self) -> Heading {
   Heading {
-    segment: @segment,
+    bgn_number: @bgn_number,
     sender_qualifier: @sender_qualifier.bytes(),
     sender: @sender,
     is_test: @is_test,
@@ -92,7 +92,7 @@ pub spec fn NoticeHeading.bytes(self) -> Heading {
 
 pub spec fn Item.entry(self) -> Entry {
   Entry {
-    notice: @heading.segment,
+    bgn_number: @heading.bgn_number,
     sender: @heading.sender,
     reference: @heading.reference,
     purpose: @heading.purpose.bytes(),

@@ -37,7 +37,7 @@ pub spec fn ReturnKey.bytes(self) -> Key {
 
 pub spec fn State.standing(self) -> Standing {
   match self {
-    :open(notice) => :open(notice.heading.segment)
+    :open(notice) => :open(notice.heading.bgn_number)
     :cancelled => :cancelled
     :unclear(segment) => :unclear(segment)
   }
@@ -72,7 +72,7 @@ pub fn open_items(take contents: Contents) -> List<Item> {
   claim terminates
 
   current = current_notices(all_returns(contents))
-  (take contents.items).into_filtered(item => current.has(item.heading.segment))
+  (take contents.items).into_filtered(item => current.has(item.heading.bgn_number))
 }
 
 // Returns the BGN numbers of the notices whose items are still expected.
@@ -99,7 +99,7 @@ fn current_notices(found: [Return]) -> Set<Size> {
     }
 
     match each_return.state {
-      :open(notice) => _ = current.add(notice.heading.segment)
+      :open(notice) => _ = current.add(notice.heading.bgn_number)
       :cancelled => {}
       :unclear(segment) => unclear.push(segment)
     }
@@ -161,7 +161,7 @@ fn by_date(notices: [Notice]) -> List<Notice> {
     notice.heading.bytes().date <= result[result.size - 1].heading.bytes().date
   }
 
-  history = notices.sorted_by(notice => (notice.heading.date, notice.heading.segment))
+  history = notices.sorted_by(notice => (notice.heading.date, notice.heading.bgn_number))
   proof sorts_by_date(history, notices)
   history
 }
@@ -198,14 +198,15 @@ fn apply(before: State?, notice: Notice, contents: Contents) -> State {
     none if purpose == original => :open(notice)
     some(:open(current)) if purpose == original and are_same(current, notice, contents) =>
       :open(current)
-    else => :unclear(notice.heading.segment)
+    else => :unclear(notice.heading.bgn_number)
   }
 }
 
 // R18. The sizes come first, so that a short notice costs little however long the open one is.
 fn are_same(one: Notice, other: Notice, contents: Contents) -> Bool {
   proved require one.spans_its_own(contents.items) and other.spans_its_own(contents.items)
-  claim result == returns.are_same(one.heading.segment, other.heading.segment, contents.entries())
+  claim result
+    == returns.are_same(one.heading.bgn_number, other.heading.bgn_number, contents.entries())
 
   proof slices_its_entries(one, contents)
   proof slices_its_entries(other, contents)

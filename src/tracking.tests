@@ -15,10 +15,10 @@ const two = "BLI*UP*a*2~RDR*RT~"
 fn verdict(input: Str) -> Text {
   batch = batch_of([input])
   (contents, _) = reader.read(batch)
-  segments = contents.notices.map(each_notice => each_notice.heading.segment)
+  segments = contents.notices.map(each_notice => each_notice.heading.bgn_number)
   all_returns(contents)
     .map(found => match found.state {
-      :open(current) => "open {segments.find(current.heading.segment) else -1}"
+      :open(current) => "open {segments.find(current.heading.bgn_number) else -1}"
       :cancelled => "cancelled"
       :unclear(segment) => "unclear {segments.find(segment) else -1}"
     })

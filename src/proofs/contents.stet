@@ -36,21 +36,21 @@ spec fn has_notices(found: Contents, all: [Piece], end: Int) -> Bool {
 spec fn is_indexed_before(found: Contents, end: Int) -> Bool {
   opaque
   found.is_indexed()
-    and (every notice in found.notices { notice.heading.segment <= end })
-    and (every item in found.items { item.heading.segment <= end })
+    and (every notice in found.notices { notice.heading.bgn_number <= end })
+    and (every item in found.items { item.heading.bgn_number <= end })
 }
 
 // `items` is `earlier`, followed by those of the notice at `segment`.
 spec fn extends(items: [Item], earlier: [Item], segment: Int) -> Bool {
   earlier.size <= items.size
     and (every at in 0..items.size {
-      items[at].heading.segment
-        == if at < earlier.size { earlier[at].heading.segment } else { segment }
+      items[at].heading.bgn_number
+        == if at < earlier.size { earlier[at].heading.bgn_number } else { segment }
     })
 }
 
 proof fn stays_indexed(before: Contents, after: Contents, notice: Notice, start: Int, end: Int) {
-  require is_indexed_before(before, start), notice.heading.segment == start + 1 <= end
+  require is_indexed_before(before, start), notice.heading.bgn_number == start + 1 <= end
   require after.notices == before.notices + [notice], extends(after.items, before.items, start + 1)
   require notice.start == before.items.size, notice.end == after.items.size
   claim is_indexed_before(after, end)

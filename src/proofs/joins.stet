@@ -149,7 +149,7 @@ pub proof fn unclear_is_within(fault: Fault, headings: [Heading], entries: [Entr
 }
 
 pub spec fn are_within(notices: [Heading], end: Int) -> Bool {
-  every notice in notices { 1 <= notice.segment <= end }
+  every notice in notices { 1 <= notice.bgn_number <= end }
 }
 
 pub proof fn headings_are_within(all: [splitting.Piece], end: Int) {

@@ -33,12 +33,12 @@ proof fn slices_its_entries(notice: Notice, contents: Contents) {
   require notice.spans_its_own(contents.items)
 
   spec entries = contents.entries()
-  claim returns.items_of(notice.heading.segment, entries) == entries[notice.start..notice.end]
+  claim returns.items_of(notice.heading.bgn_number, entries) == entries[notice.start..notice.end]
 
-  spec segment = notice.heading.segment
+  spec segment = notice.heading.bgn_number
   spec (earlier, own, later) =
     (entries[..notice.start], entries[notice.start..notice.end], entries[notice.end..])
-  filter_none(earlier, entry => entry.notice == segment)
-  filter_all(own, entry => entry.notice == segment)
-  filter_none(later, entry => entry.notice == segment)
+  filter_none(earlier, entry => entry.bgn_number == segment)
+  filter_all(own, entry => entry.bgn_number == segment)
+  filter_none(later, entry => entry.bgn_number == segment)
 }

@@ -12,7 +12,7 @@ import ./splitting { Piece }
 pub proof fn notices_come_in_order(all: [Piece], end: Int) {
   require 0 <= end <= all.size
   claim is_in_input_order(sets.headings(all, end))
-  claim every notice in sets.headings(all, end) { notice.segment <= end }
+  claim every notice in sets.headings(all, end) { notice.bgn_number <= end }
 
   if end > 0 { notices_come_in_order(all, end - 1) }
 }
@@ -20,14 +20,18 @@ pub proof fn notices_come_in_order(all: [Piece], end: Int) {
 // Staff never wait for an item that was replaced, cancelled or sent as a test.
 pub proof fn no_stale_item_is_listed(headings: [Heading], entries: [Entry], entry: Entry) {
   require is_in_input_order(headings), open_entries(headings, entries).has(entry)
-  claim any source in headings { source.segment == entry.notice and stands(source, headings) }
+  claim any source in headings {
+    source.bgn_number == entry.bgn_number and stands(source, headings)
+  }
 
   prove every key in returns.keys(headings) {
-    if status(key, headings, entries).standing == :open(entry.notice) {
-      any source in headings { source.segment == entry.notice and stands(source, headings) }
+    if status(key, headings, entries).standing == :open(entry.bgn_number) {
+      any source in headings {
+        source.bgn_number == entry.bgn_number and stands(source, headings)
+      }
     }
   } by {
-    opens_with_its_own(key, headings, entries, entry.notice)
+    opens_with_its_own(key, headings, entries, entry.bgn_number)
   }
 }
 
@@ -59,7 +63,7 @@ pub proof fn only_a_replacement_reopens(
   require is_in_input_order(headings), headings.has(cancellation), headings.has(source)
   require cancellation.purpose == "01", not cancellation.is_test
   require key_of(source) == key_of(cancellation)
-  claim items_of(source.segment, open_entries(headings, entries)).is_empty()
+  claim items_of(source.bgn_number, open_entries(headings, entries)).is_empty()
     or (source.purpose == "05" and precedes(cancellation, source))
 
   spec notices = notices_of(key_of(source), headings)
@@ -80,8 +84,8 @@ pub proof fn no_return_is_listed_twice(
 
   spec listed = open_entries(headings, entries)
   claim one == other
-    or items_of(one.segment, listed).is_empty()
-    or items_of(other.segment, listed).is_empty()
+    or items_of(one.bgn_number, listed).is_empty()
+    or items_of(other.bgn_number, listed).is_empty()
 
   // If both were listed, their one return would be open with each of them.
   is_listed_by_its_own(headings, entries, one)
@@ -92,7 +96,7 @@ pub proof fn no_return_is_listed_twice(
 pub proof fn no_open_item_is_lost(headings: [Heading], entries: [Entry], key: Key, segment: Int) {
   require is_in_input_order(headings), status(key, headings, entries).standing == :open(segment)
   claim items_of(segment, open_entries(headings, entries)) == items_of(segment, entries)
-  claim any source in headings { source.segment == segment and key_of(source) == key }
+  claim any source in headings { source.bgn_number == segment and key_of(source) == key }
 
   opens_with_its_own(key, headings, entries, segment)
   has_every_key(headings)
@@ -110,7 +114,7 @@ pub proof fn no_other_notice_matters(
 ) {
   require is_in_input_order(headings), notices_of(key, headings) == notices_of(key, other_headings)
   require every own in notices_of(key, headings) {
-    items_of(own.segment, entries) == items_of(own.segment, other_entries)
+    items_of(own.bgn_number, entries) == items_of(own.bgn_number, other_entries)
   }
 
   claim status(key, headings, entries) == status(key, other_headings, other_entries)
@@ -129,7 +133,7 @@ proof fn has_every_key(headings: [Heading]) {
 
 proof fn keeps_a_current_notice(segment: Int, all: [returns.Status], entries: [Entry]) {
   require returns.is_current(segment, all)
-  claim items_of(segment, entries.filter(entry => returns.is_current(entry.notice, all)))
+  claim items_of(segment, entries.filter(entry => returns.is_current(entry.bgn_number, all)))
     == items_of(segment, entries)
 
   if entries.size > 0 {
@@ -140,7 +144,7 @@ proof fn keeps_a_current_notice(segment: Int, all: [returns.Status], entries: [E
 // The notice at `at` gave the items, and none after it in the history took them away.
 spec fn is_source(history: [Heading], at: Int, segment: Int) -> Bool {
   0 <= at < history.size
-    and history[at].segment == segment
+    and history[at].bgn_number == segment
     and announces(history[at])
     and (every later in at + 1..history.size { not overrides(history[later]) })
 }
@@ -158,7 +162,7 @@ proof fn is_replaced_since(history: [Heading], entries: [Entry], cancellation: H
   require history.has(cancellation), cancellation.purpose == "01"
   claim if replay(history, entries) is :open(segment) {
     any source in history {
-      source.segment == segment and source.purpose == "05" and precedes(cancellation, source)
+      source.bgn_number == segment and source.purpose == "05" and precedes(cancellation, source)
     }
   }
 
@@ -170,7 +174,7 @@ proof fn is_replaced_since(history: [Heading], entries: [Entry], cancellation: H
 proof fn opens_with_its_own(key: Key, headings: [Heading], entries: [Entry], segment: Int) {
   require is_in_input_order(headings), status(key, headings, entries).standing == :open(segment)
   claim any source in headings {
-    source.segment == segment and key_of(source) == key and stands(source, headings)
+    source.bgn_number == segment and key_of(source) == key and stands(source, headings)
   }
 
   spec history = by_date(notices_of(key, headings))
@@ -185,19 +189,19 @@ proof fn opens_with_its_own(key: Key, headings: [Heading], entries: [Entry], seg
 
 proof fn is_listed_by_its_own(headings: [Heading], entries: [Entry], notice: Heading) {
   require is_in_input_order(headings), headings.has(notice)
-  claim items_of(notice.segment, open_entries(headings, entries)).is_empty()
-    or status(key_of(notice), headings, entries).standing == :open(notice.segment)
+  claim items_of(notice.bgn_number, open_entries(headings, entries)).is_empty()
+    or status(key_of(notice), headings, entries).standing == :open(notice.bgn_number)
 
   prove every key in returns.keys(headings) {
-    if status(key, headings, entries).standing == :open(notice.segment) { key == key_of(notice) }
+    if status(key, headings, entries).standing == :open(notice.bgn_number) { key == key_of(notice) }
   } by {
-    opens_with_its_own(key, headings, entries, notice.segment)
+    opens_with_its_own(key, headings, entries, notice.bgn_number)
   }
 }
 
 proof fn replays_alike(history: [Heading], entries: [Entry], other_entries: [Entry]) {
   require every own in history {
-    items_of(own.segment, entries) == items_of(own.segment, other_entries)
+    items_of(own.bgn_number, entries) == items_of(own.bgn_number, other_entries)
   }
 
   claim replay(history, entries) == replay(history, other_entries)

@@ -1,8 +1,8 @@
 // What the spec makes of a return's notices (R16 to R19).
 //
-// The code groups the sets, sorts each group and keeps hold of the open one. This instead picks out
-// each return from all of an input's `headings`, and finds a notice's items among all its
-// `entries`.
+// The code groups the notices, sorts each group and keeps hold of the open one. This instead picks
+// out each return from all of an input's `headings`, and finds a notice's items among all its
+// `entries`. So a notice here is just its heading.
 import ../faults { Fault }
 import ./sets { Entry, Heading }
 
@@ -45,11 +45,11 @@ pub spec fn by_date(notices: [Heading]) -> [Heading] {
 }
 
 pub spec fn is_in_input_order(notices: [Heading]) -> Bool {
-  notices.strictly_sorted((one, other) => one.segment < other.segment)
+  notices.strictly_sorted((one, other) => one.bgn_number < other.bgn_number)
 }
 
 pub spec fn precedes(one: Heading, other: Heading) -> Bool {
-  one.date < other.date or (one.date == other.date and one.segment < other.segment)
+  one.date < other.date or (one.date == other.date and one.bgn_number < other.bgn_number)
 }
 
 pub proof fn by_date_sorts(notices: [Heading]) {
@@ -69,7 +69,7 @@ pub spec fn replay(history: [Heading], entries: [Entry]) -> Standing {
 
 // R17.
 pub spec fn after(before: Standing, notice: Heading, entries: [Entry]) -> Standing {
-  (purpose, segment) = (notice.purpose, notice.segment)
+  (purpose, segment) = (notice.purpose, notice.bgn_number)
   if purpose == "00" {
     match before {
       :new => :open(segment)
@@ -88,8 +88,8 @@ pub spec fn after(before: Standing, notice: Heading, entries: [Entry]) -> Standi
   }
 }
 
-pub spec fn items_of(notice: Int, entries: [Entry]) -> [Entry] {
-  entries.filter(entry => entry.notice == notice)
+pub spec fn items_of(bgn_number: Int, entries: [Entry]) -> [Entry] {
+  entries.filter(entry => entry.bgn_number == bgn_number)
 }
 
 // R18. numerals.printing_is_exact shows that two quantities print alike only if they're equal.
@@ -131,12 +131,12 @@ pub spec fn statuses(headings: [Heading], entries: [Entry]) -> [Status] {
   keys(headings).map(key => status(key, headings, entries))
 }
 
-pub spec fn is_current(notice: Int, all: [Status]) -> Bool {
-  any one in all { one.standing == :open(notice) }
+pub spec fn is_current(bgn_number: Int, all: [Status]) -> Bool {
+  any one in all { one.standing == :open(bgn_number) }
 }
 
 pub spec fn open_entries(headings: [Heading], entries: [Entry]) -> [Entry] {
-  entries.filter(entry => is_current(entry.notice, statuses(headings, entries)))
+  entries.filter(entry => is_current(entry.bgn_number, statuses(headings, entries)))
 }
 
 pub spec fn are_clear(all: [Status]) -> Bool {

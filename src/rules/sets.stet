@@ -11,7 +11,7 @@ import ./splitting { Piece, latest }
 
 // An item's ten fields. The date is the number YYYYMMDD, and the quantity is in thousandths.
 pub spec data Entry {
-  notice: Int,  // the number of its set's BGN, which isn't printed
+  bgn_number: Int,  // says which notice it's in, and isn't printed
   sender: List<u8>,
   reference: List<u8>,
   purpose: List<u8>,
@@ -37,7 +37,7 @@ pub spec fn entry_at(all: [Piece], at: Int) -> Entry {
 
   (bgn, bli) = (all[latest(all, at, :bgn)], all[at])
   Entry {
-    notice: latest(all, at, :bgn) + 1,
+    bgn_number: latest(all, at, :bgn) + 1,
     sender: sender(all, at),
     reference: reference(bgn),
     purpose: bgn.element(1),
@@ -51,9 +51,9 @@ pub spec fn entry_at(all: [Piece], at: Int) -> Entry {
   }
 }
 
-// What a BGN and its ISA say of a notice (R16). `segment` is the BGN's number.
+// What a BGN and its ISA say of a notice (R16). `bgn_number` is the BGN's segment number.
 pub spec data Heading {
-  segment: Int,
+  bgn_number: Int,
   sender_qualifier: List<u8>,
   sender: List<u8>,
   is_test: Bool,
@@ -75,7 +75,7 @@ pub spec fn heading_at(all: [Piece], at: Int) -> Heading {
 
   (isa, bgn) = (all[latest(all, at, :isa)], all[at])
   Heading {
-    segment: at + 1,
+    bgn_number: at + 1,
     sender_qualifier: isa.element(5),
     sender: sender(all, at),
     is_test: is_test(isa),
