@@ -7,10 +7,11 @@ import ./items { Code, Contents, Item, Notice, NoticeHeading }
 import ./rules/returns { Key, Standing, Status, is_in_input_order, precedes }
 import ./rules/sets { Heading }
 
-const original = Code("00")
-const cancellation = Code("01")
-const replacement = Code("05")
-const duplicate = Code("07")
+// The purposes that R17 names.
+const original_code = Code("00")
+const cancellation_code = Code("01")
+const replacement_code = Code("05")
+const copy_code = Code("07")
 
 // An open return has the items of one notice. An unclear one has the number of the BGN that made it
 // so.
@@ -190,13 +191,13 @@ fn apply(before: State?, notice: Notice, contents: Contents) -> State {
   claim if result is :open(current) { current.spans_its_own(contents.items) }
 
   purpose = notice.heading.purpose
-  if purpose == replacement { return :open(notice) }
-  if purpose == cancellation { return :cancelled }
-  if purpose == duplicate { return before else :open(notice) }
+  if purpose == replacement_code { return :open(notice) }
+  if purpose == cancellation_code { return :cancelled }
+  if purpose == copy_code { return before else :open(notice) }
   match before {
     some(:unclear(segment)) => :unclear(segment)
-    none if purpose == original => :open(notice)
-    some(:open(current)) if purpose == original and are_same(current, notice, contents) =>
+    none if purpose == original_code => :open(notice)
+    some(:open(current)) if purpose == original_code and are_same(current, notice, contents) =>
       :open(current)
     else => :unclear(notice.heading.bgn_number)
   }

@@ -13,7 +13,7 @@ pub table Purpose | text: Str {
   original        | "00"
   replacement     | "05"
   cancellation    | "01"
-  duplicate       | "07"
+  copied          | "07"
   other           | "04"
 }
 
