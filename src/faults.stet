@@ -18,13 +18,12 @@ pub table Kind     | code: Str {
   unclear          | "unclear"
 }
 
-// A broken rule, and the number of the segment that broke it, counting from 1 across the input.
+// A broken rule, and the segment that broke it, counting from 1 in the bytes that a pass was given.
 pub data Fault { kind: Kind, segment: Int }
 
-// The input has no segments at all, so there is none to blame.
+// Those bytes have no segments at all, so there is none to blame.
 pub data EmptyInput {}
 
-// The same two, as they're reported. `file` is a position among the run's files, counting from 0,
-// and the fault's segment counts from 1 within that file.
-pub data FileFault { file: Size, fault: Fault }
+// The same two, as they're reported. `file` is a position among the run's files, counting from 0.
+pub data FileFault { file: Size, kind: Kind, segment_in_file: Int }
 pub data EmptyFile { file: Size }

@@ -278,9 +278,8 @@ fn main() -> u8 {
   claim io.print_error.calls.size == if result == 0 { 0 } else { 1 }
   claim before io.print_error(message) {
     every run(options) failed failure {
-      if failure is FileFault { file, fault } {
-        message
-          == "error: {fault.kind.code} at segment {fault.segment}{place(file, options.sources)}"
+      if failure is FileFault { file, kind, segment_in_file } {
+        message == "error: {kind.code} at segment {segment_in_file}{place(file, options.sources)}"
       }
     }
   }
@@ -293,8 +292,8 @@ fn main() -> u8 {
       Refusal(:unreadable(file)) => report(3, "unreadable{place(file, sources)}")
       Refusal(:too_large) => report(1, "too-large")
       EmptyFile { file } => report(1, "empty-input{place(file, sources)}")
-      FileFault { file, fault } =>
-        report(1, "{fault.kind.code} at segment {fault.segment}{place(file, sources)}")
+      FileFault { file, kind, segment_in_file } =>
+        report(1, "{kind.code} at segment {segment_in_file}{place(file, sources)}")
       io.Error(_) => report(101, "unwritable")
     }
   }

@@ -17,9 +17,9 @@ pub spec fn Numbering.is_of(self, files: [[u8]]) -> Bool {
 
 pub spec fn Numbering.places(self, across: Fault, found: FileFault) -> Bool {
   found.file < @counts.size
-    and 1 <= found.fault.segment <= @counts[found.file]
-    and across.segment == @counts[..found.file].sum() + found.fault.segment
-    and across.kind == found.fault.kind
+    and 1 <= found.segment_in_file <= @counts[found.file]
+    and across.segment == @counts[..found.file].sum() + found.segment_in_file
+    and across.kind == found.kind
 }
 
 pub fn Numbering.locate(self, fault: Fault) -> FileFault {
@@ -35,12 +35,12 @@ pub fn Numbering.locate(self, fault: Fault) -> FileFault {
     file += 1
   }
 
-  FileFault { file, fault: Fault { kind: fault.kind, segment } }
+  FileFault { file, kind: fault.kind, segment_in_file: segment }
 }
 
 // Returns a fault at a file's last segment.
 pub fn Numbering.at_end(self, file: Size, kind: Kind) -> FileFault {
   proved require file < @counts.size
 
-  FileFault { file, fault: Fault { kind, segment: @counts[file] } }
+  FileFault { file, kind, segment_in_file: @counts[file] }
 }

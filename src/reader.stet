@@ -72,7 +72,7 @@ fn split_each(batch: Batch) -> Numbering {
 
     count = segments.check(batch.file(file)) catch failure {
       match failure {
-        Fault(fault) => fail FileFault { file, fault }
+        Fault { kind, segment } => fail FileFault { file, kind, segment_in_file: segment }
         EmptyInput(_) => fail EmptyFile { file }
       }
     }
@@ -97,7 +97,7 @@ fn check_envelopes(batch: Batch, numbering: Numbering) {
   envelopes.check(batch.bytes) catch fault {
     found = numbering.locate(fault)
     proof joins.has_its_place(files, found.file)
-    if found.fault is not Fault { kind: :bad_order, segment: 1 } {
+    if found is not FileFault { kind: :bad_order, segment_in_file: 1, .. } {
       proof joins.envelope_fault_stays_first(found, fault, files)
       fail found
     }

@@ -79,7 +79,7 @@ fn expect_listing_as_modeled(input: [u8]) {
 
   actual = outputs(input).0.join("") catch failure {
     match failure {
-      FileFault { fault, .. } => "{fault.kind.code} at segment {fault.segment}"
+      FileFault { kind, segment_in_file, .. } => "{kind.code} at segment {segment_in_file}"
       EmptyFile(_) => "empty-input"
     }
   }
@@ -133,7 +133,7 @@ fn verdict(files: [[u8]]) -> Text {
   batch = batch_of(files)
   (found, _) = read(batch) catch failure {
     return match failure {
-      FileFault { file, fault } => "{fault.kind.code} {fault.segment} in {file}"
+      FileFault { file, kind, segment_in_file } => "{kind.code} {segment_in_file} in {file}"
       EmptyFile { file } => "empty-input in {file}"
     }
   }

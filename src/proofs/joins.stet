@@ -111,7 +111,7 @@ pub proof fn envelope_fault_stays_first(found: FileFault, across: Fault, files: 
 
   require all_split(files), joining.is_same_fault(found, across, files)
   require nesting.is_first_fault(across, all)
-  require found.fault is not Fault { kind: :bad_order, segment: 1 }
+  require found is not FileFault { kind: :bad_order, segment_in_file: 1, .. }
 
   claim joining.is_first_fault(found, files)
 

@@ -40,15 +40,18 @@ pub spec fn is_first_empty(at: Int, files: [[u8]]) -> Bool {
 // R1. It's the first fault of the earliest pass that has one.
 pub spec fn is_first_fault(found: FileFault, files: [[u8]]) -> Bool {
   if found.file >= files.size { return false }
-  (earlier, file, fault) = (files[..found.file], files[found.file], found.fault)
+  (earlier, file) = (files[..found.file], files[found.file])
   if not all_split(files) {
     all_split(earlier)
-      and splitting.split(file, none).fault == fault.kind
-      and fault.segment == pieces(file).size + 1
-  } else if fault.kind is :unclosed {
+      and splitting.split(file, none).fault == found.kind
+      and found.segment_in_file == pieces(file).size + 1
+  } else if found.kind is :unclosed {
     not is_closed(file)
-      and fault.segment == pieces(file).size
-      and nesting.is_sound_before(pieces(joined(files)), segment_count(earlier) + fault.segment)
+      and found.segment_in_file == pieces(file).size
+      and nesting.is_sound_before(
+        pieces(joined(files)),
+        segment_count(earlier) + found.segment_in_file,
+      )
   } else {
     all_closed(earlier) and any across: Fault {
       is_same_fault(found, across, files) and inputs.is_first_fault(across, joined(files))
@@ -67,7 +70,7 @@ pub spec fn is_first_unclear(found: FileFault, files: [[u8]]) -> Bool {
 // `found` names one of its file's own segments, which `across` numbers from the first file's start.
 pub spec fn is_same_fault(found: FileFault, across: Fault, files: [[u8]]) -> Bool {
   found.file < files.size
-    and 1 <= found.fault.segment <= pieces(files[found.file]).size
-    and across.segment == segment_count(files[..found.file]) + found.fault.segment
-    and across.kind == found.fault.kind
+    and 1 <= found.segment_in_file <= pieces(files[found.file]).size
+    and across.segment == segment_count(files[..found.file]) + found.segment_in_file
+    and across.kind == found.kind
 }

@@ -1,6 +1,6 @@
 // What taking several files must never do. These check that rules/joining says neither too much nor
 // too little, against the rules for a single input.
-import ../faults { FileFault }
+import ../faults { Fault, FileFault }
 import ../proofs/joins
 import ./returns
 import ./inputs
@@ -8,11 +8,12 @@ import ./joining { joined, pieces }
 
 // A file that's named alone is judged, and its fault numbered, just as a single input is.
 pub proof fn one_file_is_a_single_input(file: [u8], found: FileFault) {
+  spec fault = Fault { kind: found.kind, segment: found.segment_in_file }
   claim joined([file]) == file and joining.are_valid([file]) == inputs.is_valid(file)
   claim joining.is_first_empty(0, [file]) == inputs.is_empty(file)
-  claim if joining.is_first_fault(found, [file]) { inputs.is_first_fault(found.fault, file) }
+  claim if joining.is_first_fault(found, [file]) { inputs.is_first_fault(fault, file) }
   claim if joining.is_first_unclear(found, [file]) {
-    returns.is_first_unclear(found.fault, inputs.statuses(file))
+    returns.is_first_unclear(fault, inputs.statuses(file))
   }
 }
 
