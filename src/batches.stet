@@ -1,29 +1,29 @@
 // The files of one run, which follow one another as one input (R20).
 import ./rules/joining
 
-// Each file's bytes begin where those of the one before it end.
-pub type Batch { pub readonly bytes: List<u8>, spans: List<Span> }
-  claim every span in @spans { span.start <= span.end <= @bytes.size }
-  claim @bytes == joining.joined(@files())
+// In `joined`, each file's bytes begin where those of the one before it end.
+pub type Batch { pub readonly joined: List<u8>, spans: List<Span> }
+  claim every span in @spans { span.start <= span.end <= @joined.size }
+  claim @joined == joining.joined(@files())
 
 type Span { start: Size, end: Size }
 
 pub spec fn Batch.files(self) -> [[u8]] {
-  @spans.map(span => @bytes.slice(span.start, span.end) else [])
+  @spans.map(span => @joined.slice(span.start, span.end) else [])
 }
 
 pub fn Batch.new() -> Batch {
   claim result.files().is_empty()
 
-  Batch { bytes: [], spans: [] }
+  Batch { joined: [], spans: [] }
 }
 
 pub fn Batch.add(edit self, take file: List<u8>) {
   claim @files() == (old self).files() + [old file]
 
-  start = @bytes.size
-  @bytes.append(file)
-  @spans.push(Span { start, end: @bytes.size })
+  start = @joined.size
+  @joined.append(file)
+  @spans.push(Span { start, end: @joined.size })
 }
 
 pub fn Batch.file_count(self) -> Size { @spans.size }
@@ -32,5 +32,5 @@ pub fn Batch.file(self, at: Size) -> [u8] {
   proved require at < @file_count()
   claim result == @files()[at]
 
-  @bytes[@spans[at].start..@spans[at].end]
+  @joined[@spans[at].start..@spans[at].end]
 }

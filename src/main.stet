@@ -92,7 +92,7 @@ fn read_input(sources: [Source]) -> Batch {
     result.files() == files_read() and result.file_count() == sources.size
   }
 
-  claim if succeeds { result.bytes.size <= 67_108_864 }
+  claim if succeeds { joining.joined(result.files()).size <= 67_108_864 }
 
   // It stops at the first that's refused, and has no reason of its own to refuse one.
   claim fails == (read_file failed _)
@@ -103,7 +103,7 @@ fn read_input(sources: [Source]) -> Batch {
   for file, source in sources {
     invariant batch.files() == files_read()
 
-    batch.add(read_file(source, file, max_input_bytes - batch.bytes.size))
+    batch.add(read_file(source, file, max_input_bytes - batch.joined.size))
   }
 
   batch
@@ -192,18 +192,21 @@ fn run(options: Options) {
 
   // What's printed is just what the spec gives for the bytes that were read, joined.
   claim if succeeds {
-    last read_input returned batch and joining.are_valid(batch.files()) and match options.view {
-      :items => io.printed() == output.listing(inputs.entries(batch.bytes))
-      :totals => last totals.rows returned rows
-        and output.are_totals(rows, inputs.entries(batch.bytes), :apart)
-        and io.printed() == output.summary(rows)
-      :open_items => returns.are_clear(inputs.statuses(batch.bytes))
-        and io.printed() == output.listing(inputs.open_entries(batch.bytes))
-      :open_totals => returns.are_clear(inputs.statuses(batch.bytes))
-        and last totals.rows returned rows
-        and output.are_totals(rows, inputs.open_entries(batch.bytes), :together)
-        and io.printed() == output.summary(rows)
-      :status => io.printed() == output.overview(inputs.statuses(batch.bytes))
+    last read_input returned batch and joining.are_valid(batch.files()) and {
+      input = joining.joined(batch.files())
+      match options.view {
+        :items => io.printed() == output.listing(inputs.entries(input))
+        :totals => last totals.rows returned rows
+          and output.are_totals(rows, inputs.entries(input), :apart)
+          and io.printed() == output.summary(rows)
+        :open_items => returns.are_clear(inputs.statuses(input))
+          and io.printed() == output.listing(inputs.open_entries(input))
+        :open_totals => returns.are_clear(inputs.statuses(input))
+          and last totals.rows returned rows
+          and output.are_totals(rows, inputs.open_entries(input), :together)
+          and io.printed() == output.summary(rows)
+        :status => io.printed() == output.overview(inputs.statuses(input))
+      }
     }
   }
 

@@ -104,7 +104,7 @@ test "any other failure to open or read is unreadable"
   reason = each(FsError.all.filter(case => case is not :missing | :not_folder | :too_large))
   Fs.files["a.edi"] = example.bytes
   file = Source { name: "a.edi", path: "a.edi" }
-  expect read_input([file]).bytes == example.bytes
+  expect read_input([file]).joined == example.bytes
 
   Disk.open.answer_next(:failed(reason))
   expect read_input([file]) fails :unreadable(0)

@@ -1,6 +1,7 @@
 // Once the files have been split, their segments are numbered across the whole input, since that
 // gives input order. This turns such a number back into a file, and a number within it.
 import ./faults { Fault, FileFault, Kind }
+import ./rules/inputs
 import ./rules/joining
 
 // How many segments each file has.
@@ -8,7 +9,7 @@ pub data Numbering { counts: List<Size> }
 
 pub spec fn Numbering.is_of(self, files: [[u8]]) -> Bool {
   @counts.size == files.size
-    and (every at in 0..files.size { @counts[at] == joining.pieces(files[at]).size })
+    and (every at in 0..files.size { @counts[at] == inputs.pieces(files[at]).size })
     and (every end in 0..=files.size {
       @counts[..end].sum() == joining.segment_count(files[..end])
     })

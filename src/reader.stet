@@ -15,8 +15,9 @@ import ./segments
 // earliest pass that has one (R1).
 pub fn read(batch: Batch) -> (Contents, Numbering) {
   spec files = batch.files()
+  spec input = joining.joined(files)
   proved require files.size > 0
-  proved require batch.bytes.size <= 67_108_864  // This limit comes from the spec.
+  proved require input.size <= 67_108_864  // This limit comes from the spec.
 
   // Whatever the bytes are, it ends in one of the ways below (P6).
   claim never panics
@@ -26,29 +27,27 @@ pub fn read(batch: Batch) -> (Contents, Numbering) {
   // order.
   claim succeeds == joining.are_valid(files)
   claim if succeeds {
-    result.0.items.map(item => item.entry()) == inputs.entries(batch.bytes)
+    result.0.items.map(item => item.entry()) == inputs.entries(input)
   }
 
   claim if succeeds {
-    result.0.headings() == inputs.headings(batch.bytes) and result.0.is_indexed()
+    result.0.headings() == inputs.headings(input) and result.0.is_indexed()
   }
 
   claim if succeeds { result.1.is_of(files) }
   claim if succeeds { joins.are_within(result.0.headings(), result.1.counts.sum()) } by {
-    joins.headings_are_within(joining.pieces(batch.bytes), joining.pieces(batch.bytes).size)
+    joins.headings_are_within(inputs.pieces(input), inputs.pieces(input).size)
   }
 
   claim (fails EmptyFile) == any at in 0..files.size { joining.is_first_empty(at, files) }
   claim if fails EmptyFile(empty) { joining.is_first_empty(empty.file, files) }
   claim if fails FileFault(found) { joining.is_first_fault(found, files) }
-  claim if succeeds {
-    split_each returned _ and envelopes.check(batch.bytes) returned _
-  }
+  claim if succeeds { split_each returned _ and envelopes.check(input) returned _ }
 
   numbering = split_each(batch)
   proof joins.split_alike_when_joined(files)
   check_envelopes(batch, numbering)
-  found = contents.read(batch.bytes) catch fault {
+  found = contents.read(batch.joined) catch fault {
     proof joins.content_fault_stays_first(fault, files)
     fail numbering.locate(fault)
   }
@@ -85,16 +84,17 @@ fn split_each(batch: Batch) -> Numbering {
 
 fn check_envelopes(batch: Batch, numbering: Numbering) {
   spec files = batch.files()
+  spec input = joining.joined(files)
   proved require joining.all_split(files) and numbering.is_of(files)
-  claim succeeds == nesting.reconciles(joining.pieces(batch.bytes))
+  claim succeeds == nesting.reconciles(inputs.pieces(input))
   claim if succeeds {
-    joining.all_closed(files) and envelopes.check(batch.bytes) returned _
+    joining.all_closed(files) and envelopes.check(input) returned _
   }
 
   claim if fails found { joining.is_first_fault(found, files) }
 
   proof joins.split_alike_when_joined(files)
-  envelopes.check(batch.bytes) catch fault {
+  envelopes.check(batch.joined) catch fault {
     found = numbering.locate(fault)
     proof joins.has_its_place(files, found.file)
     if found is not FileFault { kind: :bad_order, segment_in_file: 1, .. } {

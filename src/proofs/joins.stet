@@ -2,8 +2,8 @@
 import ../delimiters { Delimiters }
 import ../faults { Fault, FileFault }
 import ../rules/returns
-import ../rules/inputs
-import ../rules/joining { all_split, joined, pieces, segment_count, splits }
+import ../rules/inputs { pieces }
+import ../rules/joining { all_split, joined, segment_count, splits }
 import ../rules/nesting
 import ../rules/sets { Entry, Heading }
 import ../rules/splitting { first_piece, split }

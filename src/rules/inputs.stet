@@ -1,9 +1,13 @@
-// What the spec makes of a whole input, by putting its three passes together (R1).
+// What the spec makes of a whole input, by putting its three passes together (R1). An input
+// is any bytes, so it may be one file or several joined.
 import ../faults { Fault }
 import ./returns { Status }
 import ./nesting
 import ./sets { Entry, Heading }
-import ./splitting
+import ./splitting { Piece }
+
+// An input's segments, up to the first that can't be split.
+pub spec fn pieces(input: [u8]) -> [Piece] { splitting.split(input, none).pieces }
 
 pub spec fn is_valid(input: [u8]) -> Bool {
   whole = splitting.split(input, none)
@@ -21,13 +25,13 @@ pub spec fn is_empty(input: [u8]) -> Bool {
 
 // The items of a valid input.
 pub spec fn entries(input: [u8]) -> [Entry] {
-  all = splitting.split(input, none).pieces
+  all = pieces(input)
   sets.entries(all, all.size)
 }
 
 // The notices of a valid input, tests included.
 pub spec fn headings(input: [u8]) -> [Heading] {
-  all = splitting.split(input, none).pieces
+  all = pieces(input)
   sets.headings(all, all.size)
 }
 

@@ -1,13 +1,11 @@
-// What the spec makes of several files (R20). Each has to hold whole interchanges (NOTES.md).
+// What the spec makes of several files, each of which has to hold whole interchanges (R20).
 import ../faults { Fault, FileFault }
 import ./returns
-import ./inputs
+import ./inputs { pieces }
 import ./nesting
-import ./splitting { Piece }
+import ./splitting
 
 pub spec fn joined(files: [[u8]]) -> [u8] { files.flat_map(file => file) }
-
-pub spec fn pieces(file: [u8]) -> [Piece] { splitting.split(file, none).pieces }
 
 // By itself, it passes the first pass.
 pub spec fn splits(file: [u8]) -> Bool {

@@ -3,8 +3,8 @@
 import ../faults { Fault, FileFault }
 import ../proofs/joins
 import ./returns
-import ./inputs
-import ./joining { joined, pieces }
+import ./inputs { pieces }
+import ./joining { joined }
 
 // A file that's named alone is judged, and its fault numbered, just as a single input is.
 pub proof fn one_file_is_a_single_input(file: [u8], found: FileFault) {
