@@ -11,7 +11,7 @@ import ./faults { EmptyFile, Fault, FileFault }
 import ./items { Contents, Item }
 import ./lines
 import ./numberings { Numbering }
-import ./proofs/joins
+import ./proofs/blame
 import ./reader
 import ./rules/inputs
 import ./rules/joining
@@ -161,7 +161,7 @@ fn open_items(take contents: Contents, numbering: Numbering) -> List<Item> {
   spec headings = (old contents).headings()
   spec entries = (old contents).entries()
   spec statuses = returns.statuses(headings, entries)
-  proved require contents.is_indexed() and joins.are_within(headings, numbering.counts.sum())
+  proved require contents.is_indexed() and blame.are_within(headings, numbering.counts.sum())
   claim succeeds == returns.are_clear(statuses)
   claim if succeeds {
     result.map(item => item.entry()) == returns.open_entries(headings, entries)
@@ -174,7 +174,7 @@ fn open_items(take contents: Contents, numbering: Numbering) -> List<Item> {
   }
 
   tracking.open_items(contents) catch fault {
-    proof joins.unclear_is_within(fault, headings, entries, numbering.counts.sum())
+    proof blame.unclear_is_within(fault, headings, entries, numbering.counts.sum())
     fail numbering.locate(fault)
   }
 }

@@ -5,6 +5,7 @@ import ./envelopes
 import ./faults { EmptyFile, EmptyInput, Fault, FileFault }
 import ./items { Contents }
 import ./numberings { Numbering }
+import ./proofs/blame
 import ./proofs/joins
 import ./rules/inputs
 import ./rules/joining
@@ -35,8 +36,8 @@ pub fn read(batch: Batch) -> (Contents, Numbering) {
   }
 
   claim if succeeds { result.1.is_of(files) }
-  claim if succeeds { joins.are_within(result.0.headings(), result.1.counts.sum()) } by {
-    joins.headings_are_within(inputs.pieces(input), inputs.pieces(input).size)
+  claim if succeeds { blame.are_within(result.0.headings(), result.1.counts.sum()) } by {
+    blame.headings_are_within(inputs.pieces(input), inputs.pieces(input).size)
   }
 
   claim (fails EmptyFile) == any at in 0..files.size { joining.is_first_empty(at, files) }

@@ -1,11 +1,10 @@
 // How the segments of some files lie among those of the same files joined.
 import ../delimiters { Delimiters }
 import ../faults { Fault, FileFault }
-import ../rules/returns
 import ../rules/inputs { pieces }
 import ../rules/joining { all_split, joined, segment_count, splits }
 import ../rules/nesting
-import ../rules/sets { Entry, Heading }
+import ../rules/sets
 import ../rules/splitting { first_piece, split }
 
 const blanks = ascii_set(" \r\n")
@@ -132,43 +131,4 @@ pub proof fn content_fault_stays_first(across: Fault, files: [[u8]]) {
   split_alike_when_joined(files)
   reconciled_are_closed(files)
   prove every piece in all { sets.element_fault(piece) != :unclosed }
-}
-
-// The rest shows that `unclear` is at a segment that exists, and so is in one of the files.
-pub proof fn unclear_is_within(fault: Fault, headings: [Heading], entries: [Entry], end: Int) {
-  require are_within(headings, end)
-  require returns.is_first_unclear(fault, returns.statuses(headings, entries))
-  claim 1 <= fault.segment <= end
-
-  prove every key in returns.keys(headings) {
-    if returns.status(key, headings, entries).standing is :unclear(segment) { 1 <= segment <= end }
-  } by {
-    sorts_within(returns.notices_of(key, headings), end)
-    blames_within(returns.by_date(returns.notices_of(key, headings)), entries, end)
-  }
-}
-
-pub spec fn are_within(notices: [Heading], end: Int) -> Bool {
-  every notice in notices { 1 <= notice.bgn_number <= end }
-}
-
-pub proof fn headings_are_within(all: [splitting.Piece], end: Int) {
-  require 0 <= end <= all.size
-  claim are_within(sets.headings(all, end), end)
-
-  if end > 0 { headings_are_within(all, end - 1) }
-}
-
-proof fn sorts_within(notices: [Heading], end: Int) {
-  require are_within(notices, end)
-  claim are_within(returns.by_date(notices), end)
-
-  if notices.size > 0 { sorts_within(notices[..notices.size - 1], end) }
-}
-
-proof fn blames_within(history: [Heading], entries: [Entry], end: Int) {
-  require are_within(history, end)
-  claim if returns.replay(history, entries) is :unclear(segment) { 1 <= segment <= end }
-
-  if history.size > 0 { blames_within(history[..history.size - 1], entries, end) }
 }
