@@ -1,5 +1,5 @@
 // What the spec says is printed.
-import ../totals { Purposes, Row }
+import ../totals { Category, Purposes, Row }
 import ./returns { Status }
 import ./numerals
 import ./sets { Entry }
@@ -29,7 +29,7 @@ pub spec fn are_totals(rows: [Row], entries: [Entry], purposes: Purposes) -> Boo
   (every row in rows { is_total(row, entries) })
     and (every row in rows { (row.category.purpose is none) == (purposes is :together) })
     and (every entry in entries {
-      any row in rows { belongs(entry, row) }
+      any row in rows { belongs(entry, row.category) }
     })
     and (every later in 0..rows.size {
       every earlier in 0..later { sort_key(rows[earlier]).less(sort_key(rows[later])) }
@@ -37,42 +37,35 @@ pub spec fn are_totals(rows: [Row], entries: [Entry], purposes: Purposes) -> Boo
 }
 
 pub spec fn is_total(row: Row, entries: [Entry]) -> Bool {
-  row.total.count > 0
-    and row.total.count == entries.count(entry => belongs(entry, row))
-    and row.total.sum == entries.sum(entry => if belongs(entry, row) { entry.quantity } else { 0 })
+  Row { category, total } = row
+  total.count > 0
+    and total.count == entries.count(entry => belongs(entry, category))
+    and total.sum == entries.sum(entry => if belongs(entry, category) { entry.quantity } else { 0 })
 }
 
-pub spec fn belongs(entry: Entry, row: Row) -> Bool {
-  (purpose, disposition, unit) = codes(row)
-  (purpose.is_empty() or entry.purpose == purpose)
-    and entry.disposition == disposition
-    and entry.unit == unit
-}
-
-spec fn codes(row: Row) -> ([u8], [u8], [u8]) {
-  (
-    row.category.purpose?.bytes() else [],
-    row.category.disposition.bytes(),
-    row.category.unit.bytes(),
-  )
+pub spec fn belongs(entry: Entry, category: Category) -> Bool {
+  (if category.purpose is some(purpose) { entry.purpose == purpose.bytes() } else { true })
+    and entry.disposition == category.disposition.bytes()
+    and entry.unit == category.unit.bytes()
 }
 
 // Every code has two bytes, so joining them keeps their order.
 pub spec fn sort_key(row: Row) -> [u8] {
-  (purpose, disposition, unit) = codes(row)
-  purpose + disposition + unit
+  Category { purpose, disposition, unit } = row.category
+  rest = disposition.bytes() + unit.bytes()
+  if purpose is some(code) { code.bytes() + rest } else { rest }
 }
 
 pub spec fn summary(rows: [Row]) -> [u8] { rows.flat_map(row => row_line(row)) }
 
 pub spec fn row_line(row: Row) -> [u8] {
   opaque
-  (purpose, disposition, unit) = codes(row)
+  Category { purpose, disposition, unit } = row.category
   (count, sum) = (signed_decimal(row.total.count), numerals.written(row.total.sum))
-  if purpose.is_empty() {
-    line([disposition, unit, count, sum])
+  if purpose is some(code) {
+    line([code.bytes(), disposition.bytes(), unit.bytes(), count, sum])
   } else {
-    line([purpose, disposition, unit, count, sum])
+    line([disposition.bytes(), unit.bytes(), count, sum])
   }
 }
 
