@@ -24,6 +24,9 @@ spec fn Origin.is_from(self, isa: Piece) -> Bool {
     and @is_test == sets.is_test(isa)
 }
 
+// What a BGN says.
+type Beginning { purpose: Code, reference: Str, date: time.Date }
+
 // What a BLI says, and its segment's number.
 type ItemLine { segment: Int, qualifier: Code, product: Str, quantity: Thousandths, unit: Code }
 
@@ -55,7 +58,8 @@ pub fn read(input: [u8]) -> Contents {
   var rest = Segments(input), origin: Origin? = none, found = Contents {}
   while rest.next() is some(segment) {
     invariant rest.whole == whole and rest.last_id() is :isa | :gs | :se | :ge | :iea
-    invariant sets.is_sound_before(all, rest.last_number) and lists(found, all, rest.last_number)
+    invariant sets.is_sound_before(all, rest.last_number)
+      and lists(found.items, all, rest.last_number)
     invariant has_notices(found, all, rest.last_number)
     invariant if rest.last_number > 0 {
       origin is some(known) and known.is_from(all[latest(all, rest.last_number, :isa)])
@@ -72,12 +76,12 @@ pub fn read(input: [u8]) -> Contents {
   found
 }
 
-// Reads from just after an ST up to its SE, and adds the set and its items to `found`.
+// Reads from just after an ST up to its SE, and adds its notice and its items to `found`.
 fn read_set(origin: Origin, edit rest: Segments, edit found: Contents) {
   spec all = (old rest).whole.pieces
   spec start = (old rest).last_number
   proved require is_in_order(rest.whole) and rest.last_id() is :st
-  proved require sets.is_sound_before(all, start) and lists(found, all, start)
+  proved require sets.is_sound_before(all, start) and lists(found.items, all, start)
   proved require has_notices(found, all, start) and origin.is_from(all[latest(all, start, :isa)])
   claim rest.whole == old rest.whole
   claim if fails fault { sets.is_found_at(fault, all, rest.last_number - 1) }
@@ -85,57 +89,87 @@ fn read_set(origin: Origin, edit rest: Segments, edit found: Contents) {
     rest.last_id() is :se
       and start < rest.last_number
       and sets.is_sound_before(all, rest.last_number)
-      and lists(found, all, rest.last_number)
+      and lists(found.items, all, rest.last_number)
       and latest(all, rest.last_number, :isa) == latest(all, start, :isa)
   }
 
   claim if succeeds { has_notices(found, all, rest.last_number) }
 
+  heading = Frozen.of(read_heading(origin, edit rest))
+  first_item = found.items.size
+  read_items(heading, edit rest, edit found.items)
+  found.notices.push(Notice { heading, start: first_item, end: found.items.size })
+
+  spec notice = found.notices[found.notices.size - 1]
+  proof stays_indexed(old found, found, notice, start, rest.last_number)
+}
+
+// Reads the segment after an ST, which has to be a BGN (R11).
+fn read_heading(origin: Origin, edit rest: Segments) -> NoticeHeading {
+  spec all = (old rest).whole.pieces
+  spec start = (old rest).last_number
+  proved require is_in_order(rest.whole) and rest.last_id() is :st
+  proved require sets.is_sound_before(all, start) and origin.is_from(all[latest(all, start, :isa)])
+  claim rest.whole == old rest.whole
+  claim if fails fault { sets.is_found_at(fault, all, rest.last_number - 1) }
+  claim if succeeds {
+    rest.last_id() is :bgn
+      and rest.last_number == start + 1
+      and sets.is_sound_before(all, start + 1)
+      and result.bytes() == sets.heading_at(all, start)
+  }
+
   first = next_in_set(edit rest)
   if first.id is not :bgn { fail first.fault(:missing_segment) }
-  (purpose, reference, date) = read_beginning(first)
-  heading = Frozen.of(NoticeHeading {
+  beginning = read_beginning(first)
+  NoticeHeading {
     bgn_number: first.number,
     sender_qualifier: origin.qualifier,
     sender: origin.sender,
     is_test: origin.is_test,
-    reference,
-    purpose,
-    date,
-  })
+    reference: beginning.reference,
+    purpose: beginning.purpose,
+    date: beginning.date,
+  }
+}
 
-  first_item = found.items.size
+// Reads from just after a set's BGN up to its SE, and adds its items to `found` (R12 to R14).
+fn read_items(heading: Frozen<NoticeHeading>, edit rest: Segments, edit found: List<Item>) {
+  spec all = (old rest).whole.pieces
+  spec start = (old rest).last_number
+  proved require is_in_order(rest.whole) and rest.last_id() is :bgn
+  proved require sets.is_sound_before(all, start) and lists(found, all, start)
+  proved require heading.bytes() == sets.heading_at(all, start - 1)
+  claim rest.whole == old rest.whole
+  claim if fails fault { sets.is_found_at(fault, all, rest.last_number - 1) }
+  claim if succeeds {
+    rest.last_id() is :se
+      and sets.is_sound_before(all, rest.last_number)
+      and stays_in_set(all, start, rest.last_number)
+      and lists(found, all, rest.last_number)
+      and extends(found, old found, start)
+  }
+
   (defaults, first_boundary) = read_to_boundary(edit rest)
   var boundary = first_boundary
   while boundary.id is :bli {
     spec at = boundary.number - 1
 
     invariant rest.whole == old rest.whole and is_reached(boundary, rest)
-    invariant boundary.id is :bli | :se and start < at and lists(found, all, at)
-    invariant latest(all, at, :isa) == latest(all, start, :isa)
-    invariant latest(all, at, :st) == start - 1 and latest(all, at, :bgn) == start
+    invariant boundary.id is :bli | :se and stays_in_set(all, start, at)
     invariant not sets.ends_item_without_disposition(all, at)
-    invariant sets.headings(all, at) == sets.headings(all, start + 1)
-    invariant found.notices == (old found).notices
-      and extends(found.items, (old found).items, start + 1)
+    invariant lists(found, all, at) and extends(found, old found, start)
     decreases all.size - rest.last_number
 
     line = read_item_line(boundary)
     (own, next_boundary) = read_to_boundary(edit rest)
-    found.items.push(complete_item(heading, line, own, defaults))
+    found.push(complete_item(heading, line, own, defaults))
+    boundary = next_boundary
 
     // These keep the search for the invariant's proof short.
-    prove found.items[found.items.size - 1].entry() == sets.entry_at(all, at)
-    prove sets.entries(all, next_boundary.number - 1)
-      == sets.entries(all, at) + [sets.entry_at(all, at)]
-
-    boundary = next_boundary
+    prove found[found.size - 1].entry() == sets.entry_at(all, at)
+    prove sets.entries(all, boundary.number - 1) == sets.entries(all, at) + [sets.entry_at(all, at)]
   }
-
-  found.notices.push(Notice { heading, start: first_item, end: found.items.size })
-  spec notice = found.notices[found.notices.size - 1]
-  prove notice.heading.bytes() == sets.heading_at(all, start)
-  proof stays_indexed(old found, found, notice, start, rest.last_number)
 }
 
 // Reads up to the next BLI or SE. Returns what the RDR on the way said, and that BLI or SE. It
@@ -258,7 +292,7 @@ fn header_text(isa: Segment, position: Int) -> Str {
 
 // This and the next two read their elements by position, so that the first fault is the one
 // reported.
-fn read_beginning(bgn: Segment) -> (Code, Str, time.Date) {
+fn read_beginning(bgn: Segment) -> Beginning {
   spec piece = bgn.piece()
   proved require bgn.id is :bgn
   claim if sets.element_fault(piece) is some(kind) {
@@ -268,12 +302,16 @@ fn read_beginning(bgn: Segment) -> (Code, Str, time.Date) {
   }
 
   claim if succeeds {
-    result.0.bytes() == piece.element(1)
-      and result.1 == sets.reference(piece)
-      and items.date_number(result.2) == forms.number(piece, 3)
+    result.purpose.bytes() == piece.element(1)
+      and result.reference == sets.reference(piece)
+      and items.date_number(result.date) == forms.number(piece, 3)
   }
 
-  (elements.code(bgn, 1), elements.text(bgn, 2, 1, 30).trim_end_chars(" "), elements.date(bgn, 3))
+  Beginning {
+    purpose: elements.code(bgn, 1),
+    reference: elements.text(bgn, 2, 1, 30).trim_end_chars(" "),
+    date: elements.date(bgn, 3),
+  }
 }
 
 fn read_item_line(bli: Segment) -> ItemLine {

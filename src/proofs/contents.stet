@@ -22,8 +22,8 @@ spec fn is_reached(segment: Segment, rest: Segments) -> Bool {
 }
 
 // `found` has the items whose BLIs are before `end`.
-spec fn lists(found: Contents, all: [Piece], end: Int) -> Bool {
-  0 <= end <= all.size and found.items.map(item => item.entry()) == sets.entries(all, end)
+spec fn lists(found: [Item], all: [Piece], end: Int) -> Bool {
+  0 <= end <= all.size and found.map(item => item.entry()) == sets.entries(all, end)
 }
 
 // `found` has the notices whose BGNs are before `end`.
@@ -40,12 +40,12 @@ spec fn is_indexed_before(found: Contents, end: Int) -> Bool {
     and (every item in found.items { item.heading.bgn_number <= end })
 }
 
-// `items` is `earlier`, followed by those of the notice at `segment`.
-spec fn extends(items: [Item], earlier: [Item], segment: Int) -> Bool {
+// `items` is `earlier`, followed by those of the notice whose BGN has this number.
+spec fn extends(items: [Item], earlier: [Item], bgn_number: Int) -> Bool {
   earlier.size <= items.size
     and (every at in 0..items.size {
       items[at].heading.bgn_number
-        == if at < earlier.size { earlier[at].heading.bgn_number } else { segment }
+        == if at < earlier.size { earlier[at].heading.bgn_number } else { bgn_number }
     })
 }
 
@@ -56,13 +56,18 @@ proof fn stays_indexed(before: Contents, after: Contents, notice: Notice, start:
   claim is_indexed_before(after, end)
 }
 
-// The segments in `start..end` begin no item, set or interchange.
-spec fn begins_nothing(all: [Piece], start: Int, end: Int) -> Bool {
+// The segments in `start..end` begin no set or interchange.
+spec fn stays_in_set(all: [Piece], start: Int, end: Int) -> Bool {
   0 <= start <= end <= all.size
-    and sets.entries(all, end) == sets.entries(all, start)
     and sets.headings(all, end) == sets.headings(all, start)
     and latest(all, end, :isa) == latest(all, start, :isa)
     and latest(all, end, :st) == latest(all, start, :st)
     and latest(all, end, :bgn) == latest(all, start, :bgn)
+}
+
+// They begin no item either.
+spec fn begins_nothing(all: [Piece], start: Int, end: Int) -> Bool {
+  stays_in_set(all, start, end)
+    and sets.entries(all, end) == sets.entries(all, start)
     and latest(all, end, :bli) == latest(all, start, :bli)
 }
