@@ -12,7 +12,7 @@ import ./items { Contents, Item }
 import ./lines
 import ./numberings { Numbering }
 import ./proofs/blame
-import ./reader
+import ./reader { Accepted }
 import ./rules/inputs
 import ./rules/joining
 import ./rules/output
@@ -157,7 +157,8 @@ fn print_returns(all: [tracking.Return]) {
   io.with_stdout(add => for found in all { add(lines.of_return(found)) })
 }
 
-fn open_items(take contents: Contents, numbering: Numbering) -> List<Item> {
+// Returns the open items, and turns an `unclear` fault into one that says which file it's in.
+fn open_items_or_file_fault(take contents: Contents, numbering: Numbering) -> List<Item> {
   spec headings = (old contents).headings()
   spec entries = (old contents).entries()
   spec statuses = returns.statuses(headings, entries)
@@ -237,12 +238,13 @@ fn run(options: Options) {
   claim if fails Refusal(:not_found(file) | :unreadable(file)) { file < options.sources.size }
 
   batch = read_input(options.sources)
-  (contents, numbering) = reader.read(batch)
+  Accepted { contents, numbering } = reader.read(batch)
   match options.view {
     :items => print_items(contents.items)
     :totals => print_totals(totals.rows(contents.items, :apart))
-    :open_items => print_items(open_items(contents, numbering))
-    :open_totals => print_totals(totals.rows(open_items(contents, numbering), :together))
+    :open_items => print_items(open_items_or_file_fault(contents, numbering))
+    :open_totals =>
+      print_totals(totals.rows(open_items_or_file_fault(contents, numbering), :together))
     :status => print_returns(tracking.all_returns(contents))
   }
 }

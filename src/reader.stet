@@ -12,9 +12,12 @@ import ./rules/joining
 import ./rules/nesting
 import ./segments
 
+// What a valid input holds, and the numbering that puts a later fault in its file.
+pub data Accepted { contents: Contents, numbering: Numbering }
+
 // Each pass covers the whole input before the next begins, so the failure is the first fault of the
 // earliest pass that has one (R1).
-pub fn read(batch: Batch) -> (Contents, Numbering) {
+pub fn read(batch: Batch) -> Accepted {
   spec files = batch.files()
   spec input = joining.joined(files)
   proved require files.size > 0
@@ -28,15 +31,17 @@ pub fn read(batch: Batch) -> (Contents, Numbering) {
   // order.
   claim succeeds == joining.are_valid(files)
   claim if succeeds {
-    result.0.items.map(item => item.entry()) == inputs.entries(input)
+    result.contents.items.map(item => item.entry()) == inputs.entries(input)
   }
 
   claim if succeeds {
-    result.0.headings() == inputs.headings(input) and result.0.is_indexed()
+    result.contents.headings() == inputs.headings(input) and result.contents.is_indexed()
   }
 
-  claim if succeeds { result.1.is_of(files) }
-  claim if succeeds { blame.are_within(result.0.headings(), result.1.counts.sum()) } by {
+  claim if succeeds { result.numbering.is_of(files) }
+  claim if succeeds {
+    blame.are_within(result.contents.headings(), result.numbering.counts.sum())
+  } by {
     blame.headings_are_within(inputs.pieces(input), inputs.pieces(input).size)
   }
 
@@ -53,7 +58,7 @@ pub fn read(batch: Batch) -> (Contents, Numbering) {
     fail numbering.locate(fault)
   }
 
-  (found, numbering)
+  Accepted { contents: found, numbering }
 }
 
 // The first pass takes each file by itself, so each starts with a header and ends between segments.

@@ -9,7 +9,7 @@ import ./totals
 // Returns both of the program's outputs.
 fn outputs(input: [u8]) -> (List<Text>, List<Text>) {
   batch = batch_of([input])
-  items = read(batch).0.items
+  items = read(batch).contents.items
   (items.map(item => lines.of_item(item)), totals.rows(items, :apart).map(row => lines.of_row(row)))
 }
 
@@ -131,14 +131,14 @@ test "an element of any text has no size limit" {
 // Returns the products, or else the fault's code, its segment and its file's position.
 fn verdict(files: [[u8]]) -> Text {
   batch = batch_of(files)
-  (found, _) = read(batch) catch failure {
+  accepted = read(batch) catch failure {
     return match failure {
       FileFault { file, kind, segment_in_file } => "{kind.code} {segment_in_file} in {file}"
       EmptyFile { file } => "empty-input in {file}"
     }
   }
 
-  found.items.map(item => item.product).join(" ")
+  accepted.contents.items.map(item => item.product).join(" ")
 }
 
 // Each has nine segments, and the fifth is its BLI.

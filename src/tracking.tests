@@ -14,7 +14,7 @@ const two = "BLI*UP*a*2~RDR*RT~"
 // Returns each return's state. An open or unclear one has its notice's position, counting from 0.
 fn verdict(input: Str) -> Text {
   batch = batch_of([input])
-  (contents, _) = reader.read(batch)
+  contents = reader.read(batch).contents
   segments = contents.notices.map(each_notice => each_notice.heading.bgn_number)
   all_returns(contents)
     .map(found => match found.state {
@@ -101,7 +101,7 @@ test "a return is its exact ISA05, sender and reference, and a test belongs to n
 fn standing(notices: [Sent]) -> List<Text> {
   input = traffic.write(notices)
   batch = batch_of([input])
-  (contents, _) = reader.read(batch)
+  contents = reader.read(batch).contents
   all = all_returns(contents)
   found = all.first_where(
     one_return => one_return.key.sender == "MART" and one_return.key.reference == "R1"
