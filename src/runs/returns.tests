@@ -119,6 +119,14 @@ test "a copy that disagrees is ignored" with scenarios {
   })
 }
 
+test "a replacement with a mistyped later year outlasts a cancellation" with scenarios {
+  input = with_sets(["BGN*05*R1*20420115~RDR*RT~BLI*UP*111*2~", "BGN*01*R1*20240116~"])
+  stdout = "SHOP\tR1\t05\t2042-01-15\tUP\t111\t2\tEA\tRT\t\n"
+  with_tool(() => {
+    expect run_command("--open", input: input) == CommandResult { stdout }
+  })
+}
+
 test "a mistyped year is trusted, and another ISA05 is another sender" with scenarios {
   input = with_sets([
     "BGN*00*R1*20420115~RDR*RT~BLI*UP*111*2~",
